@@ -1,0 +1,69 @@
+// These lemmas show that the formulas in cut.stet agree with going through the chunks one by one.
+part of cut
+
+spec fn cells_before(cut: Cut, edges: Edges, count: Int) -> Int {
+  if edges is :padded { count * cut.chunk } else { min(count * cut.chunk, cut.size) }
+}
+
+proof fn lengths_add_up(cut: Cut, edges: Edges, count: Int) {
+  require 0 <= count <= cut.size.ceil_div(cut.chunk)
+  claim range_list(0, count).sum(index => cut.stored_length(edges, index))
+    == cells_before(cut, edges, count)
+  decreases count
+
+  if count > 0 { lengths_add_up(cut, edges, count - 1) }
+}
+
+proof fn runs_count_blocks(span: Span, size: Length, step: Int, runs: Runs) {
+  require step >= 1 and runs.main.to <= size.ceil_div(step)
+  require every block: Int { runs.has(block) == span.touches(size, step, block) }
+  claim touched_count(span, size, step) == runs.size()
+
+  count_up_to(runs, size.ceil_div(step))
+  count_same(
+    range_list(0, size.ceil_div(step)),
+    block => span.touches(size, step, block),
+    block => runs.has(block),
+  )
+}
+
+proof fn count_up_to(runs: Runs, end: Int) {
+  require end >= 0
+  claim range_list(0, end).count(block => runs.has(block))
+    == min(end, runs.wrapped.to) + min(end, runs.main.to) - min(end, runs.main.from)
+  decreases end
+
+  if end > 0 { count_up_to(runs, end - 1) }
+}
+
+proof fn runs_sum_cells(cut: Cut, edges: Edges, span: Span, runs: Runs) {
+  require runs.main.to <= cut.size.ceil_div(cut.chunk)
+  require every index: Int { runs.has(index) == span.touches(cut.size, cut.chunk, index) }
+  claim cut.touched_cells(edges, span)
+    == cells_before(cut, edges, runs.wrapped.to)
+      + cells_before(cut, edges, runs.main.to)
+      - cells_before(cut, edges, runs.main.from)
+
+  sum_up_to(cut, edges, runs, cut.size.ceil_div(cut.chunk))
+  sum_same(
+    range_list(0, cut.size.ceil_div(cut.chunk)),
+    index => if span.touches(cut.size, cut.chunk, index) {
+      cut.stored_length(edges, index)
+    } else {
+      0
+    },
+    index => if runs.has(index) { cut.stored_length(edges, index) } else { 0 },
+  )
+}
+
+proof fn sum_up_to(cut: Cut, edges: Edges, runs: Runs, end: Int) {
+  require 0 <= end <= cut.size.ceil_div(cut.chunk)
+  claim range_list(0, end)
+      .sum(index => if runs.has(index) { cut.stored_length(edges, index) } else { 0 })
+    == cells_before(cut, edges, min(end, runs.wrapped.to))
+      + cells_before(cut, edges, min(end, runs.main.to))
+      - cells_before(cut, edges, min(end, runs.main.from))
+  decreases end
+
+  if end > 0 { sum_up_to(cut, edges, runs, end - 1) }
+}
