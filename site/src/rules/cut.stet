@@ -66,6 +66,25 @@ pub fn Cut.stored_cells(self, edges: Edges, count: Position) -> Cells {
   }
 }
 
+pub spec fn Cut.cells_in_file(self, edges: Edges, file: Int) -> Int {
+  end = min((file + 1) * @per_file, @size.ceil_div(@chunk))
+  range_list(file * @per_file, end).sum(index => @stored_length(edges, index))
+}
+
+// The most cells that any file takes up along this axis.
+pub fn Cut.longest_file(self, edges: Edges) -> Cells {
+  claim result == @cells_in_file(edges, 0)
+  claim every file in 0..@file_count() { 0 <= @cells_in_file(edges, file) <= result }
+
+  prove every file in 0..@file_count() {
+    0 <= @cells_in_file(edges, file) <= cells_before(self, edges, @per_file)
+  } by {
+    first_file_is_longest(self, edges, file)
+  }
+
+  @stored_cells(edges, @per_file)
+}
+
 // What a span makes a reader fetch along one axis.
 pub data Reach { chunks: Length, files: Length, cells: Cells }
 

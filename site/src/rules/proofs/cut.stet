@@ -14,6 +14,19 @@ proof fn lengths_add_up(cut: Cut, edges: Edges, count: Int) {
   if count > 0 { lengths_add_up(cut, edges, count - 1) }
 }
 
+proof fn first_file_is_longest(cut: Cut, edges: Edges, file: Int) {
+  require 0 <= file < cut.file_count()
+  claim 0 <= cut.cells_in_file(edges, file) <= cells_before(cut, edges, cut.per_file)
+
+  from = file * cut.per_file
+  to = min((file + 1) * cut.per_file, cut.size.ceil_div(cut.chunk))
+  prove from * cut.chunk < cut.size
+  lengths_add_up(cut, edges, from)
+  lengths_add_up(cut, edges, to)
+  range_list_join(0, from, to)
+  sum_join(range_list(0, from), range_list(from, to), index => cut.stored_length(edges, index))
+}
+
 proof fn runs_count_blocks(span: Span, size: Length, step: Int, runs: Runs) {
   require step >= 1 and runs.main.to <= size.ceil_div(step)
   require every block: Int { runs.has(block) == span.touches(size, step, block) }
