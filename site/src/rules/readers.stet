@@ -1,0 +1,71 @@
+// The people who read the archive, and the cells that each one asks for.
+import ./archive { Archive }
+import ./axes { PerAxis, Request }
+import ./cost { fits, fitted_request }
+import ./span { Length, Span }
+
+pub table Reader | label: Str {
+  map            | "One day's map"
+  town           | "One town's century"
+  pacific        | "A Pacific decade"
+  balloon        | "A balloon's year"
+  own            | "Your own request"
+}
+
+pub table description(reader: Reader) -> Str {
+  :map     => "The whole surface, on the day in the middle of the record."
+  :town    => "The surface at Nairobi, for the last 100 years or as long as the record runs."
+  :pacific => "The tropics from 140°E over the seam to 100°W, for up to ten years."
+  :balloon => "Every level above Lindenberg, Germany, for up to a year."
+  :own     => "Any box that you like. Longitude carries on round the seam."
+}
+
+pub fn Reader.request(self, archive: Archive) -> Request {
+  claim fits(result, archive.size)
+
+  fitted_request(
+    match self {
+      :map => surface(archive, middle_days(archive, 1), (90, -90), (-180, 180))
+      :town => point(archive, last_days(archive, 36_525), -1, 37)
+      :pacific => surface(archive, middle_days(archive, 3653), (30, -30), (140, 260))
+      :balloon => PerAxis {
+        ..point(archive, middle_days(archive, 365), 52, 14),
+        height: Span { start: 0, length: archive.size.height },
+      }
+      // Until it's changed, the curator's own request is thirty years of Europe.
+      :own => surface(archive, middle_days(archive, 10_958), (72, 35), (-12, 40))
+    },
+    archive.size,
+  )
+}
+
+fn middle_days(archive: Archive, days: Int) -> Span {
+  steps = archive.cadence.steps_a_day
+  spare_days = max(archive.size.time / steps - days, 0)
+  Span { start: spare_days / 2 * steps, length: days * steps }
+}
+
+fn last_days(archive: Archive, days: Int) -> Span {
+  length = min(days * archive.cadence.steps_a_day, archive.size.time)
+  Span { start: archive.size.time - length, length }
+}
+
+// The edges are in degrees, north then south and west then east. East may be past 180.
+fn surface(archive: Archive, time: Span, latitudes: (Int, Int), longitudes: (Int, Int)) -> Request {
+  PerAxis {
+    time,
+    height: Span { start: 0, length: 1 },
+    latitude: covering(90 - latitudes.0, 90 - latitudes.1, 180, archive.size.latitude),
+    longitude: covering(longitudes.0 + 180, longitudes.1 + 180, 360, archive.size.longitude),
+  }
+}
+
+fn point(archive: Archive, time: Span, latitude: Int, longitude: Int) -> Request {
+  surface(archive, time, (latitude, latitude), (longitude, longitude))
+}
+
+// The cells that cover `from` to `to` degrees of an axis that is `whole` degrees long.
+fn covering(from: Int, to: Int, whole: Int, size: Length) -> Span {
+  start = from * size / whole
+  Span { start, length: max((to * size).ceil_div(whole) - start, 1) }
+}
