@@ -5,8 +5,8 @@ import ./axes { Axis, PerAxis, Shape, per_axis }
 import ./cut { Cells, Cut, Edges }
 import ./volume { Count, product, product_grows, products_multiply, volume }
 
-const index_entry_bytes = 16
-const checksum_bytes = 4
+pub const index_entry_bytes = 16
+pub const checksum_bytes = 4
 
 // `step` is the smallest change that can be told apart, near the Earth's mean temperature.
 pub table Precision | bytes: Int | label: Str      | step: Str {

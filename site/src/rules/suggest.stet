@@ -1,0 +1,84 @@
+// Finds the best trade-offs between map readers and time series readers that keep to the limits.
+import ./archive { Archive }
+import ./candidates { candidates }
+import ./connection { Connection }
+import ./cost { cost_of }
+import ./cut { Edges }
+import ./layout { Layout, Precision }
+import ./limits { Limits }
+import ./readers { Reader }
+
+// A step along the trade-off has to change each reader's wait by this factor to be worth showing.
+const least_step = 1.08
+
+// Everything that a suggestion has to take as given.
+pub data Brief {
+  archive: Archive,
+  precision: Precision,
+  edges: Edges,
+  limits: Limits,
+  connection: Connection,
+}
+
+pub data Rated { layout: Layout, map_seconds: F64, town_seconds: F64 }
+
+pub fn Brief.rate(self, layout: Layout) -> Rated {
+  Rated { layout, map_seconds: @seconds(layout, :map), town_seconds: @seconds(layout, :town) }
+}
+
+fn Brief.seconds(self, layout: Layout, reader: Reader) -> F64 {
+  @connection.seconds(layout, cost_of(layout, reader.request(@archive)))
+}
+
+// Returns layouts in order from the best for maps to the best for time series.
+pub fn suggest(brief: Brief) -> List<Rated> {
+  claim every suggestion in result { brief.limits.are_kept_by(suggestion.layout) }
+
+  // The limits are never met by leaving out data or by rounding it more coarsely.
+  claim every suggestion in result {
+    suggestion.layout.size() == brief.archive.size
+      and suggestion.layout.precision == brief.precision
+      and suggestion.layout.edges == brief.edges
+  }
+
+  Brief { archive, precision, edges, limits, .. } = brief
+  var allowed = List<Rated>()
+  for candidate in candidates(archive, precision, edges, limits.file_bytes) {
+    layout = Layout.fitted(archive.size, candidate.chunk, candidate.per_file, precision, edges)
+    if limits.allow(layout) { allowed.push(brief.rate(layout)) }
+  }
+
+  frontier(allowed)
+}
+
+// Keeps the layouts that no other beats for both readers.
+fn frontier(take all: List<Rated>) -> List<Rated> {
+  claim every kept in result {
+    any rated in old all { identical(rated, kept) }
+  }
+
+  all.sort_by(rated => (rated.map_seconds, rated.town_seconds))
+  var best = List<Rated>(), step_start = 0.0
+  for rated in all {
+    if best.last() is some(last) and rated.town_seconds * least_step > last.town_seconds {
+      continue
+    }
+
+    // This one is clearly better for towns, so it replaces one that is hardly better for maps.
+    if rated.map_seconds < step_start * least_step {
+      _ = best.pop()
+    } else {
+      step_start = rated.map_seconds
+    }
+
+    best.push(rated)
+  }
+
+  best
+}
+
+// The position of the suggestion whose slower reader waits the least.
+pub fn fairest(suggestions: [Rated]) -> Int? {
+  waits = suggestions.map(rated => max(rated.map_seconds, rated.town_seconds))
+  waits.find(try waits.min())
+}

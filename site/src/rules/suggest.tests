@@ -1,0 +1,72 @@
+import ./archive { Sample }
+import ./axes { shape }
+
+fn brief_for(sample: Sample, files: Int, file_bytes: Int) -> Brief {
+  limits = Limits { files, file_bytes }
+  Brief {
+    archive: sample.archive(),
+    precision: :float32,
+    edges: :padded,
+    limits,
+    connection: :cloud,
+  }
+}
+
+fn data_bytes(brief: Brief) -> i128 {
+  size = brief.archive.size
+  i128(size.time) * size.height * size.latitude * size.longitude * brief.precision.bytes
+}
+
+test "suggestions run from a chunk for each map to a chunk for each town" {
+  found = suggest(brief_for(:century, 10_000_000, 5_000_000_000))
+  expect found.first()?.layout.chunk() == shape(1, 1, 180, 360)
+  expect found.last()?.layout.chunk() == shape(36_525, 1, 1, 1)
+  for i in 1..found.size {
+    expect found[i].map_seconds > found[i - 1].map_seconds
+    expect found[i].town_seconds < found[i - 1].town_seconds
+  }
+
+  // A level holds 9.47 GB. If each reader fetches n chunks of it, each waits 0.02 n + 94.7 / n
+  // seconds, which is at best 2.75. The search should come within 15% of that.
+  fair = found[fairest(found) else panic("there are suggestions")]
+  expect 2.75 <= max(fair.map_seconds, fair.town_seconds) <= 2.75 * 1.15
+}
+
+test "limits that fit to the byte are met, and a byte less is not" {
+  expect suggest(brief_for(:classroom, 3, 19_440)).size > 0
+  expect suggest(brief_for(:classroom, 3, 19_439)).is_empty()
+  expect suggest(brief_for(:classroom, 1, 58_320)).size > 0
+  expect suggest(brief_for(:classroom, 1, 58_319)).is_empty()
+  expect fairest([]) is none
+}
+
+test "hundreds of petabytes are packed into few enough files" {
+  found = suggest(brief_for(:kilometer, 100_000, 5_000_000_000_000))
+  expect found.size > 10
+  for rated in found {
+    expect rated.layout.file_count() <= 100_000
+    expect rated.layout.largest_file_bytes() <= 5_000_000_000_000
+  }
+}
+
+type Side = Int where 1 <= it <= 400
+type FileBytes = Int where 100 <= it <= 1_000_000_000
+
+test "there is a suggestion whenever the limits leave four times the room" (
+  time: Side,
+  height: Side,
+  latitude: Side,
+  longitude: Side,
+  file_bytes: FileBytes,
+) {
+  var brief = brief_for(:century, 1, file_bytes)
+  brief.archive.size = shape(time, height, latitude, longitude)
+  brief.limits.files = Int(4 * data_bytes(brief)).ceil_div(file_bytes)
+  expect suggest(brief).size > 0
+}
+
+test "the largest archive and the widest limits don't overflow" {
+  var brief = brief_for(:kilometer, Int.max_value(), Int.max_value())
+  brief.archive.size = shape(100_000_000, 100_000_000, 100_000_000, 100_000_000)
+  expect suggest(brief).size > 0
+}
