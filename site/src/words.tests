@@ -1,0 +1,38 @@
+expect exact(0) == "0"
+expect exact(1_000_005) == "1,000,005"
+expect exact(77_827_634_101_634_337) == "77,827,634,101,634,337"
+expect counted(1, "file") == "1 file"
+expect counted(1200, "file") == "1,200 files"
+
+expect bytes(999) == "999 B"
+expect bytes(19_710_000) == "19.7 MB"
+expect bytes(999_999) == "1 MB"
+expect bytes(311_283_000_000_000_000) == "311 PB"
+
+expect brief(1.0) == "1"
+expect brief(8976.0) == "8,976"
+expect brief(999_999.6) == "1 million"
+expect brief(1_297_000_000.0) == "1.3 billion"
+expect brief(2.5e16) == "25e15"
+
+expect wait(0.0226) == "23 ms"
+expect wait(10.42) == "10.4 s"
+expect wait(150.0) == "2.5 min"
+expect wait(10_800.0) == "3 hours"
+expect wait(864_000.0) == "10 days"
+expect wait(94_672_800.0) == "3 years"
+
+expect percent(0, 5) == "0%"
+expect percent(1, 3) == "33.3%"
+expect percent(1, 100_000) == "<0.1%"
+expect percent(99_999, 100_000) == ">99.9%"
+
+expect read_count(" 36,525 ") == 36_525
+expect read_count(each("", "-3", "1,5", "2.5", "ten", "99999999999999999999")) is none
+
+expect read_bytes("1.5tb") == 1_500_000_000_000
+expect read_bytes("19,440 B") == 19_440
+expect read_bytes(each("5", "GB", "1.5 B", "5 GiB", "1,5 GB", "1.x GB", "10 EB", "é kB")) is none
+expect exact_bytes(1_500_000_000) == "1,500 MB"
+
+test "an exact size reads back" (count: Size) { expect read_bytes(exact_bytes(count)) == count }
