@@ -1,0 +1,26 @@
+// The plan that is being worked on, and every way to change it.
+import ./rules/archive { Cadence, Sample }
+import ./rules/axes { Axis }
+import ./rules/cut { Edges }
+import ./rules/layout { Precision }
+import ./rules/plan { Plan }
+import ./rules/span { Length }
+
+pub var current = Plan.starting_from(:century)
+
+pub live archive = @current.brief.archive
+pub live layout = @current.layout()
+
+pub fn load(sample: Sample) { @current = Plan.starting_from(sample) }
+
+pub fn set_size(axis: Axis, size: Length) { @current.brief.archive.size.set(axis, size) }
+
+pub fn set_cadence(cadence: Cadence) { @current.brief.archive.cadence = cadence }
+
+pub fn set_chunk(axis: Axis, length: Length) { @current.chunk.set(axis, length) }
+
+pub fn set_per_file(axis: Axis, count: Length) { @current.per_file.set(axis, count) }
+
+pub fn set_precision(precision: Precision) { @current.brief.precision = precision }
+
+pub fn set_edges(edges: Edges) { @current.brief.edges = edges }

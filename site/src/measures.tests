@@ -1,0 +1,18 @@
+import ./rules/archive { Sample }
+
+const hourly = Sample.reanalysis.archive()
+
+expect extent(hourly, :time, 6) == "6 hours"
+expect extent(hourly, :time, 36) == "1.5 days"
+expect extent(hourly, :time, 8760) == "1 year"
+expect extent(hourly, :time, 876_600) == "100 years"
+expect extent(hourly, :height, 1) == "1 level"
+expect extent(hourly, :latitude, 3) == "0.75°"
+expect extent(hourly, :longitude, 1440) == "360°"
+expect stops(hourly, :time)[..9] == [1, 2, 3, 4, 6, 8, 12, 24, 48]
+
+test "a slider's stops rise from one cell to the whole axis" (archive: Archive, axis: Axis) {
+  lengths = stops(archive, axis)
+  expect lengths.first() == 1 and lengths.last() == archive.size.at(axis)
+  for i in 1..lengths.size { expect lengths[i - 1] < lengths[i] }
+}

@@ -1,0 +1,51 @@
+// Everything that the curator has chosen.
+import ./archive { Sample, sample_chunk }
+import ./axes { Request, Shape, shape }
+import ./cost { Cost, cost_of, fits, fitted_request }
+import ./layout { Layout }
+import ./limits { Limits }
+import ./readers { Reader }
+import ./suggest { Brief }
+
+// `chunk`, `per_file` and `own_request` are kept as they were given, and are fitted to the archive
+// when they're used. So dragging one slider to its end and back loses none of the other choices.
+pub data Plan { brief: Brief, chunk: Shape, per_file: Shape, own_request: Request? = none }
+
+table sample_limits(sample: Sample) -> Limits {
+  :classroom  => Limits { files: 50, file_bytes: 10_000 }
+  :century    => Limits { files: 1000, file_bytes: 2_000_000_000 }
+  :reanalysis => Limits { files: 100_000, file_bytes: 5_000_000_000 }
+  :kilometer  => Limits { files: 10_000_000, file_bytes: 100_000_000_000 }
+}
+
+pub fn Plan.starting_from(sample: Sample) -> Plan {
+  brief = Brief {
+    archive: sample.archive(),
+    precision: :float32,
+    edges: :padded,
+    limits: sample_limits(sample),
+    connection: :cloud,
+  }
+
+  Plan { brief, chunk: sample_chunk(sample), per_file: shape(1, 1, 3, 4) }
+}
+
+pub fn Plan.layout(self) -> Layout {
+  Layout.fitted(@brief.archive.size, @chunk, @per_file, @brief.precision, @brief.edges)
+}
+
+pub fn Plan.request(self, reader: Reader) -> Request {
+  claim fits(result, @brief.archive.size)
+
+  if reader is :own and @own_request is some(own) {
+    return fitted_request(own, @brief.archive.size)
+  }
+
+  reader.request(@brief.archive)
+}
+
+pub fn Plan.cost(self, reader: Reader) -> Cost { cost_of(@layout(), @request(reader)) }
+
+pub fn Plan.seconds(self, reader: Reader) -> F64 {
+  @brief.connection.seconds(@layout(), @cost(reader))
+}
