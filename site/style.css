@@ -10,6 +10,8 @@
   --stage: #0a1020;
 }
 
+:root, .dark { --background: #0d111b; --card: #141a28; --border: #273047 }
+
 .app { max-width: 100rem; margin: 0 auto; padding: .9rem 1.25rem 3rem }
 
 .masthead { display: flex; flex-wrap: wrap; align-items: center; gap: .5rem .8rem; margin-bottom: .9rem }
@@ -33,3 +35,9 @@ input[type=range] { width: 100%; min-width: 0; margin: 0 }
   .workbench { grid-template-columns: minmax(0, 1fr) }
   .results { grid-column: 1 }
 }
+
+/* A swatch before a word ties it to that color in the drawings. */
+.key::before { content: ""; display: inline-block; width: .7em; height: .7em; margin-inline-end: .4em; border-radius: 2px }
+.key-asked::before { background: var(--asked) }
+.key-fetched::before { background: var(--fetched) }
+.key-file::before { width: 1em; height: 1px; vertical-align: middle; background: #cddaff }

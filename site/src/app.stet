@@ -1,6 +1,7 @@
 import icons { Icon }
 import widgets/toasts
 import ./views/controls { Controls }
+import ./views/stage { Stage }
 import ./views/totals { Totals }
 
 view Page() {
@@ -16,6 +17,7 @@ view Page() {
     </header>
     <main class="workbench">
       <div class="results">
+        <Stage/>
         <Totals/>
       </div>
       <Controls/>

@@ -4,12 +4,25 @@ import ./rules/axes { Axis }
 import ./rules/cut { Edges }
 import ./rules/layout { Precision }
 import ./rules/plan { Plan }
+import ./rules/readers { Reader }
 import ./rules/span { Length }
 
 pub var current = Plan.starting_from(:century)
 
+// These two only choose what the cube shows, so they aren't part of the plan.
+pub var reader = Reader.map
+pub var upright = Axis.time
+
 pub live archive = @current.brief.archive
 pub live layout = @current.layout()
+pub live request = @current.request(@reader)
+
+pub fn watch(chosen: Reader) {
+  @reader = chosen
+  @upright = if chosen is :balloon { :height } else { :time }
+}
+
+pub fn stand_on(axis: Axis) { @upright = axis }
 
 pub fn load(sample: Sample) { @current = Plan.starting_from(sample) }
 

@@ -12,6 +12,9 @@ pub data Cost { chunks: Count, files: Count, wanted_bytes: i128, fetched_bytes: 
 
 pub fn Cost.wasted_bytes(self) -> i128 { @fetched_bytes - @wanted_bytes }
 
+// The bytes fetched for each byte that is wanted.
+pub fn Cost.overfetch(self) -> F64 { F64(@fetched_bytes) / F64(@wanted_bytes) }
+
 pub fn fits(request: Request, size: Shape) -> Bool {
   Axis.all.all(axis => request.at(axis).fits(size.at(axis)))
 }

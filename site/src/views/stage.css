@@ -1,0 +1,14 @@
+.stage { overflow: hidden; background: var(--card); border: 1px solid var(--border); border-radius: var(--panel-radius) }
+
+.readers { display: grid; grid-template-columns: repeat(5, minmax(8.6rem, 1fr)); gap: 0; margin: 0; overflow-x: auto }
+.readers :global([role=tab]) { display: grid; justify-content: start; justify-items: start; gap: 0; height: auto; margin: 0; padding: .6rem .9rem; border-radius: 0; outline-offset: -3px }
+.readers :global([aria-selected=true]) { background: #ffb44314; border-color: var(--fetched) }
+.reader-name { font-size: .82rem }
+.reader-wait { color: var(--foreground); font-size: 1.2rem; font-weight: 650; line-height: 1.3 }
+.reader-waste { color: var(--fetched); font-size: .78rem; font-weight: 400 }
+
+.scene { display: grid; grid-template-columns: minmax(0, 1fr) 20.5rem; gap: 0; margin: 0; padding: 0 }
+
+@media (width < 70rem) {
+  .scene { grid-template-columns: minmax(0, 1fr) }
+}
