@@ -1,7 +1,7 @@
 // Cells along an axis, in the days, levels and degrees that they stand for.
 import ./rules/archive { Archive }
 import ./rules/axes { Axis, Shape }
-import ./rules/span { Length }
+import ./rules/span { Length, Span }
 import ./words
 
 const round_days: List<Int> = [
@@ -24,6 +24,37 @@ pub fn extent(archive: Archive, axis: Axis, cells: Int) -> Text {
     :latitude => degrees(share * 180.0)
     :longitude => degrees(share * 360.0)
   }
+}
+
+pub fn place(archive: Archive, axis: Axis, span: Span) -> Text {
+  (size, steps) = (archive.size.at(axis), archive.cadence.steps_a_day)
+  (start, end) = (span.start, span.start + span.length)
+  match axis {
+    :time => numbered("day", start / steps + 1, end.ceil_div(steps))
+    :height => numbered("level", start + 1, end)
+    :latitude => "{latitude(start, size)} to {latitude(end, size)}"
+    :longitude if end > size =>
+      "{longitude(start, size)} to {longitude(end - size, size)}, over the seam"
+    :longitude => "{longitude(start, size)} to {longitude(end, size)}"
+  }
+}
+
+fn numbered(noun: Str, first: Int, last: Int) -> Text {
+  if first == last { return "{noun} {words.exact(first)}" }
+  "{noun}s {words.exact(first)} to {words.exact(last)}"
+}
+
+fn latitude(edge: Int, size: Length) -> Text {
+  bearing(90.0 - F64(edge * 180) / F64(size), "N", "S")
+}
+
+fn longitude(edge: Int, size: Length) -> Text {
+  bearing(F64(edge * 360) / F64(size) - 180.0, "E", "W")
+}
+
+fn bearing(angle: F64, positive: Str, negative: Str) -> Text {
+  side = if angle > 0.0 { positive } else if angle < 0.0 { negative } else { "" }
+  "{degrees(angle.abs())}{side}"
 }
 
 fn degrees(angle: F64) -> Text {

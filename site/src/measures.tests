@@ -16,3 +16,12 @@ test "a slider's stops rise from one cell to the whole axis" (archive: Archive, 
   expect lengths.first() == 1 and lengths.last() == archive.size.at(axis)
   for i in 1..lengths.size { expect lengths[i - 1] < lengths[i] }
 }
+
+expect place(hourly, :time, Span { start: 24, length: 24 }) == "day 2"
+expect place(hourly, :time, Span { start: 24, length: 25 }) == "days 2 to 3"
+expect place(hourly, :height, Span { start: 0, length: 37 }) == "levels 1 to 37"
+expect place(hourly, :latitude, Span { start: 359, length: 1 }) == "0.25°N to 0°"
+expect place(hourly, :longitude, Span { start: 0, length: 1440 }) == "180°W to 180°E"
+
+expect place(hourly, :longitude, Span { start: 1436, length: 12 })
+  == "179°E to 178°W, over the seam"

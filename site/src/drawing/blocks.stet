@@ -91,3 +91,17 @@ fn blocks_of(layout: Layout, upright: Axis, cells_along: fn(Axis) -> List<Run>) 
 fn stretches(cut: Cut, runs: [Run]) -> List<Stretch> {
   runs.map(cells => stretch(cut, cells, whole_axis(cut)))
 }
+
+// The part of an axis that shows what is fetched, with a few chunks on each side.
+pub fn close_up(cut: Cut, span: Span) -> Run {
+  chunks = span.blocks(cut.size, cut.chunk).main
+  if span.start + span.length > cut.size or cut.chunk_count() <= most_lines {
+    return whole_axis(cut)
+  }
+
+  margin = max(chunks.size() / 2, 4)
+  Run {
+    from: max(chunks.from - margin, 0) * cut.chunk,
+    to: min((chunks.to + margin) * cut.chunk, cut.size),
+  }
+}

@@ -25,3 +25,9 @@ test "no axis has too many lines to draw" (cut: Cut) {
   drawn = stretch(cut, whole_axis(cut), whole_axis(cut))
   expect drawn.chunk_lines.size < 40 and drawn.file_lines.size < 40
 }
+
+test "a close-up holds all that is fetched" (cut: Cut, wish: Span) {
+  span = Span { start: wish.start % cut.size, length: min(wish.length, cut.size) }
+  window = close_up(cut, span)
+  for run in fetched_cells(cut, span) { expect window.from <= run.from and run.to <= window.to }
+}

@@ -3,6 +3,7 @@ import widgets/tabs
 import ../editor
 import ../rules/readers { Reader }
 import ../words
+import ./breakdown { Breakdown }
 import ./cube { Cube }
 
 pub view Stage() {
@@ -19,6 +20,7 @@ pub view Stage() {
     </tabs.Tabs>
     <tabs.Panel id="readers" class="scene">
       <Cube/>
+      <Breakdown/>
     </tabs.Panel>
   </section>
 }
