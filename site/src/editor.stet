@@ -5,7 +5,7 @@ import ./rules/cut { Edges }
 import ./rules/layout { Precision }
 import ./rules/plan { Plan }
 import ./rules/readers { Reader }
-import ./rules/span { Length }
+import ./rules/span { Length, Position, Span }
 
 pub var current = Plan.starting_from(:century)
 
@@ -37,3 +37,11 @@ pub fn set_per_file(axis: Axis, count: Length) { @current.per_file.set(axis, cou
 pub fn set_precision(precision: Precision) { @current.brief.precision = precision }
 
 pub fn set_edges(edges: Edges) { @current.brief.edges = edges }
+
+pub fn move_request(axis: Axis, start: Position) {
+  @current.set_own_span(axis, Span { ..@current.request(:own).at(axis), start })
+}
+
+pub fn resize_request(axis: Axis, length: Length) {
+  @current.set_own_span(axis, Span { ..@current.request(:own).at(axis), length })
+}

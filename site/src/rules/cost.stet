@@ -4,7 +4,7 @@ must not panic
 import ./axes { Axis, Request, Shape, per_axis }
 import ./cut { touched_count }
 import ./layout { Layout }
-import ./span { Span }
+import ./span { Length, Span }
 import ./volume { Count, product, product_grows, volume }
 
 pub data Cost { chunks: Count, files: Count, wanted_bytes: i128, fetched_bytes: i128 }
@@ -47,7 +47,12 @@ pub fn cost_of(layout: Layout, request: Request) -> Cost {
   }
 }
 
-// Moves and shortens a request to lie in the archive. Only longitude may wrap round.
+// The furthest along an axis that a span can start. Only longitude may wrap round.
+pub fn last_start(axis: Axis, size: Length, length: Length) -> Int {
+  if axis is :longitude { size - 1 } else { size - length }
+}
+
+// Moves and shortens a request to lie in the archive.
 pub fn fitted_request(request: Request, size: Shape) -> Request {
   claim fits(result, size)
   claim every axis: Axis {
@@ -56,7 +61,6 @@ pub fn fitted_request(request: Request, size: Shape) -> Request {
 
   per_axis(axis => {
     length = min(request.at(axis).length, size.at(axis))
-    last_start = if axis is :longitude { size.at(axis) - 1 } else { size.at(axis) - length }
-    Span { start: min(request.at(axis).start, last_start), length }
+    Span { start: min(request.at(axis).start, last_start(axis, size.at(axis), length)), length }
   })
 }

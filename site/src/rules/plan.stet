@@ -1,10 +1,11 @@
 // Everything that the curator has chosen.
 import ./archive { Sample, sample_chunk }
-import ./axes { Request, Shape, shape }
+import ./axes { Axis, Request, Shape, shape }
 import ./cost { Cost, cost_of, fits, fitted_request }
 import ./layout { Layout }
 import ./limits { Limits }
 import ./readers { Reader }
+import ./span { Span }
 import ./suggest { Brief }
 
 // `chunk`, `per_file` and `own_request` are kept as they were given, and are fitted to the archive
@@ -42,6 +43,12 @@ pub fn Plan.request(self, reader: Reader) -> Request {
   }
 
   reader.request(@brief.archive)
+}
+
+pub fn Plan.set_own_span(edit self, axis: Axis, span: Span) {
+  var own = @request(:own)
+  own.set(axis, span)
+  @own_request = own
 }
 
 pub fn Plan.cost(self, reader: Reader) -> Cost { cost_of(@layout(), @request(reader)) }

@@ -5,6 +5,7 @@ import ../rules/readers { Reader }
 import ../words
 import ./breakdown { Breakdown }
 import ./cube { Cube }
+import ./own_request { OwnRequest }
 
 pub view Stage() {
   <section class="stage" aria-label="What each reader fetches">
@@ -21,6 +22,7 @@ pub view Stage() {
     <tabs.Panel id="readers" class="scene">
       <Cube/>
       <Breakdown/>
+      if editor.reader is :own { <OwnRequest/> }
     </tabs.Panel>
   </section>
 }
