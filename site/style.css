@@ -10,7 +10,12 @@
   --stage: #0a1020;
 }
 
-:root, .dark { --background: #0d111b; --card: #141a28; --border: #273047 }
+/* The page is dark on a screen, and light on paper. */
+:root, .dark {
+  --background: light-dark(#fff, #0d111b);
+  --card: light-dark(#fff, #141a28);
+  --border: light-dark(#d9dde6, #273047);
+}
 
 .app { max-width: 100rem; margin: 0 auto; padding: .9rem 1.25rem 3rem }
 

@@ -23,6 +23,7 @@ text { fill: #a9b8dc; font-size: 12.5px }
 .glass :global(.chunk-lines) { stroke: #cddaff; stroke-opacity: .08 }
 .glass :global(.file-lines) { stroke: #cddaff; stroke-opacity: .28 }
 
+#cube :global(.footprint) { fill: none; stroke: var(--fetched); stroke-width: 1.5; stroke-dasharray: 4 3 }
 .fetched :global(.pane) { fill: var(--fetched); fill-opacity: .94; stroke: #ffe2ae }
 .fetched :global(.face-front .pane) { fill: #e08a1e }
 .fetched :global(.face-side .pane) { fill: #b56612 }

@@ -8,7 +8,7 @@ import ../measures
 import ../rules/axes { Axis }
 import ../rules/layout { Layout }
 import ../words
-import ./faces { FarFaces, NearFaces }
+import ./faces { FarFaces, Footprint, NearFaces }
 
 const radians_a_second = 0.14
 const radians_a_pixel = 0.008
@@ -59,6 +59,7 @@ pub view Cube() {
       <g class="walls">
         <FarFaces camera={@camera} block={@scene.archive} upright={editor.upright}/>
       </g>
+      for i, block in @scene.fetched key i { <Footprint camera={@camera} block={block}/> }
       <g class="fetched"><Blocks blocks={@scene.fetched}/></g>
       <g class="asked"><Blocks blocks={@scene.asked}/></g>
       <g class="glass"><NearFaces camera={@camera} block={@scene.archive}/></g>

@@ -39,6 +39,19 @@ pub view NearFaces(camera: Camera, block: Block) {
   }
 }
 
+// A block's outline on the floor, which shows where on the map it's floating.
+pub view Footprint(camera: Camera, block: Block) {
+  <Placed camera={camera} plane={:map} level={0.0}>
+    <rect
+      class="footprint"
+      x={block.east.from}
+      y={block.south.from}
+      width={block.east.size()}
+      height={block.south.size()}
+    />
+  </Placed>
+}
+
 // The floor and the two far walls, which are painted with made-up temperatures.
 pub view FarFaces(camera: Camera, block: Block, upright: Axis) {
   <linearGradient id="zones-side">
