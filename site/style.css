@@ -28,6 +28,9 @@
 .workbench { display: grid; grid-template-columns: 20rem minmax(0, 1fr); gap: .75rem 1rem; align-items: start }
 .results { grid-column: 2; display: grid; grid-template-columns: minmax(0, 1fr); gap: .75rem }
 
+.panel { display: grid; grid-template-columns: minmax(0, 1fr); gap: .9rem; padding: 1rem; background: var(--card); border: 1px solid var(--border); border-radius: var(--panel-radius); scroll-margin: .75rem }
+.panel h2 { margin: 0; font-size: 1.1rem }
+
 input.count { width: 100%; min-width: 0; color: var(--foreground); font-size: var(--font-size); font-variant-numeric: tabular-nums; text-align: end }
 input[type=range] { width: 100%; min-width: 0; margin: 0 }
 

@@ -2,6 +2,7 @@ import icons { Icon }
 import widgets/toasts
 import ./views/controls { Controls }
 import ./views/stage { Stage }
+import ./views/suggestions { Suggestions }
 import ./views/totals { Totals }
 
 view Page() {
@@ -21,6 +22,9 @@ view Page() {
         <Totals/>
       </div>
       <Controls/>
+      <div class="results">
+        <Suggestions/>
+      </div>
     </main>
     <toasts.ToastList/>
   </div>

@@ -1,8 +1,10 @@
 // The plan that is being worked on, and every way to change it.
 import ./rules/archive { Cadence, Sample }
 import ./rules/axes { Axis }
+import ./rules/connection { Connection }
 import ./rules/cut { Edges }
-import ./rules/layout { Precision }
+import ./rules/layout { Layout, Precision }
+import ./rules/limits { Limit }
 import ./rules/plan { Plan }
 import ./rules/readers { Reader }
 import ./rules/span { Length, Position, Span }
@@ -13,7 +15,8 @@ pub var current = Plan.starting_from(:century)
 pub var reader = Reader.map
 pub var upright = Axis.time
 
-pub live archive = @current.brief.archive
+pub live brief = @current.brief
+pub live archive = @brief.archive
 pub live layout = @current.layout()
 pub live request = @current.request(@reader)
 
@@ -45,3 +48,11 @@ pub fn move_request(axis: Axis, start: Position) {
 pub fn resize_request(axis: Axis, length: Length) {
   @current.set_own_span(axis, Span { ..@current.request(:own).at(axis), length })
 }
+
+pub fn limit_files(count: Limit) { @current.brief.limits.files = count }
+
+pub fn limit_file_bytes(bytes: Limit) { @current.brief.limits.file_bytes = bytes }
+
+pub fn set_connection(connection: Connection) { @current.brief.connection = connection }
+
+pub fn adopt(suggested: Layout) { @current.adopt(suggested) }

@@ -1,10 +1,9 @@
-import test_tabs { BrowserTab, open_blank_tab }
+import test_tabs { BrowserTab, open_tab }
 
 // Opens the page with the cube standing still.
 pub fn open_still(address: Str = "/") -> BrowserTab {
-  tab = open_blank_tab()
-  tab.set_reduced_motion(true)
-  tab.visit(address)
+  tab = open_tab(address)
+  tab.click("Pause")
   tab
 }
 

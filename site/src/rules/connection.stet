@@ -8,6 +8,10 @@ pub table Connection | label: Str    | delay_ms: Int | megabytes_a_second: Int {
   home               | "Home"        | 80            | 10
 }
 
+pub fn Connection.describe(self) -> Text {
+  "{@label}: {@delay_ms} ms a fetch, {@megabytes_a_second} MB/s"
+}
+
 // The reader fetches each file's index, if it has one, and then each chunk, one after another.
 pub fn Connection.seconds(self, layout: Layout, cost: Cost) -> F64 {
   index_bytes = F64(layout.index_bytes_per_file())

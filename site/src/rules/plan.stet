@@ -35,6 +35,15 @@ pub fn Plan.layout(self) -> Layout {
   Layout.fitted(@brief.archive.size, @chunk, @per_file, @brief.precision, @brief.edges)
 }
 
+pub fn Plan.adopt(edit self, suggested: Layout) {
+  // Fitting leaves a suggestion just as it was, so it still keeps to the limits once it's in use.
+  claim if suggested.size() == @brief.archive.size { @layout().cuts == suggested.cuts }
+  claim @brief == old @brief
+
+  @chunk = suggested.chunk()
+  @per_file = suggested.per_file()
+}
+
 pub fn Plan.request(self, reader: Reader) -> Request {
   claim fits(result, @brief.archive.size)
 

@@ -1,4 +1,4 @@
-import test_tabs { BrowserTab, css, open_tab, wait }
+import test_tabs { BrowserTab, css, open_blank_tab, open_tab, wait }
 import ../helpers { enter, open_still }
 
 with test_tabs
@@ -56,6 +56,13 @@ test "the cube turns until it's paused, and then by the keys" {
   expect paused != first and pose(tab) == paused
   tab.press_in(css("#cube"), "left")
   expect pose(tab) != paused
+}
+
+test "the cube starts still for someone who prefers less motion" {
+  tab = open_blank_tab()
+  tab.set_reduced_motion(true)
+  tab.visit("/")
+  expect tab.is_visible("Turn")
 }
 
 test "a drag turns the cube, and ends when the pointer lifts" {

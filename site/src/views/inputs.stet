@@ -27,6 +27,26 @@ pub view CountField(name: Str, count: Int, least: Int = 1, most: Int, on.pick: I
   />
 }
 
+pub view BytesField(name: Str, bytes: Int, on.pick: Int) {
+  live shown = words.exact_bytes(bytes)
+
+  fn enter(typed: Str) {
+    if words.read_bytes(typed) is some(size) and size > 0 { return on.pick(size) }
+    toasts.show(
+      "{name} takes a size such as 500 MB or 1.5 TB, so it's still {@shown}.",
+      kind: :warning,
+    )
+  }
+
+  <input
+    class="count"
+    autocomplete="off"
+    aria-label={name}
+    value={@shown}
+    on.change={enter(value)}
+  />
+}
+
 // A slider over round lengths. A length that was typed shows at the last stop that it has reached.
 pub view LengthSlider(name: Str, length: Length, stops: [Length], on.slide: Length) {
   <input

@@ -1,0 +1,86 @@
+import test_tabs { BrowserTab, css }
+import ../helpers { enter, open_still }
+
+with test_tabs
+
+test "a suggestion that is used gives the figures that it promised, within the limits" {
+  tab = open_still()
+  enter(tab, "Most files", "300")
+  enter(tab, "Largest file allowed", "0.9 gb")
+  expect tab.value("Largest file allowed") == "900 MB" and tab.count(css(".totals .danger")) == 1
+  tab.click(each("Maps", "Fairest", "Time series"))
+  offer = tab.texts(css("#offer dd"))
+  tab.click("Use this shape")
+
+  sides = ["Time", "Height", "Latitude", "Longitude"]
+  expect sides.map(side => tab.value("{side} chunk")).join(" × ") == offer[0]
+  expect sides.map(side => tab.value("{side} chunks in a file")).join(" × ") == offer[1]
+  expect tab.texts(css(".totals .figure"))[2..] == offer[2..4]
+  expect tab.texts(css(".reader-wait"))[..2] == offer[4..]
+  expect tab.count(css(".totals .danger")) == 0 and tab.is_disabled("This shape is in use")
+}
+
+test "the chart's ends are a whole map and a whole series" {
+  tab = open_still()
+  enter(tab, "Most files", "2,000,000")
+  tab.click("Time series")
+  expect tab.texts(css("#offer dd"))[..4]
+    == ["36,525 × 1 × 1 × 1", "1 × 1 × 1 × 1", "1,101,600", "146 kB"]
+  tab.click(css("polyline + .suggestion"))
+  expect tab.texts(css("#offer dd"))[..4]
+    == ["1 × 1 × 180 × 360", "1 × 1 × 1 × 1", "620,925", "259 kB"]
+}
+
+test "limits that are too tight get the reason, and no shape" {
+  tab = open_still()
+  tab.click("Time series")
+  enter(tab, "Most files", "80")
+  expect tab.has_text(
+    css("#nothing-fits"),
+    "No shape can fit. The limits hold 160 GB, which is 944 MB less",
+  )
+  expect tab.count(css("#offer")) == 0
+  enter(tab, "Most files", "81")
+  expect tab.texts(css("#offer dd"))[2] == "81"
+
+  // Seven of these would just hold it, but no axis divides by seven.
+  enter(tab, "Most files", "7")
+  enter(tab, "Largest file allowed", "22.992 GB")
+  expect tab.has_text(css("#nothing-fits"), "No shape was found. The limits hold 161 GB")
+  tab.type("Precision", "16-bit packed")
+  expect tab.count(css("#offer")) == 1
+}
+
+test "a file size needs its unit" {
+  tab = open_still()
+  enter(tab, "Largest file allowed", each("5", "0 GB"))
+  expect tab.is_visible(
+    "Largest file allowed takes a size such as 500 MB or 1.5 TB, so it's still 2 GB."
+  )
+  expect tab.value("Largest file allowed") == "2 GB"
+}
+
+test "a slower connection lengthens the waits" {
+  tab = open_still()
+  tab.type("Readers' connection", "Home: 80 ms a fetch, 10 MB/s")
+
+  // That is 52 fetches and 946 MB.
+  expect tab.texts(css(".reader-wait"))[0] == "≈ 98.8 s"
+}
+
+fn coordinate(tab: BrowserTab, target: Str, name: Str) -> F64 {
+  tab.attribute(target, name)?.to_float() else panic("it has that coordinate")
+}
+
+// Reads the marker's wait off one axis, from where that has 1 s and 10 s.
+fn charted_wait(tab: BrowserTab, ticks: Str, name: Str) -> F64 {
+  one = coordinate(tab, css(ticks, text: "1 s"), name)
+  ten = coordinate(tab, css(ticks, text: "10 s"), name)
+  10.0.pow((coordinate(tab, css(".yours"), "c{name}") - one) / (ten - one))
+}
+
+test "the chart puts the layout in use at its two waits" {
+  tab = open_still()
+  expect charted_wait(tab, ".map-tick", "x").is_near(10.5, 0.01)
+  expect charted_wait(tab, ".town-tick", "y").is_near(2.61, 0.01)
+}
