@@ -1,0 +1,132 @@
+// The layout written out, for people and for Zarr.
+import ./measures { dimensions }
+import ./rules/axes { Axis }
+import ./rules/cut { Cut }
+import ./rules/layout { Layout, Precision }
+import ./rules/plan { Plan }
+import ./rules/readers { Reader }
+import ./words { counted, exact }
+
+pub fn specification(plan: Plan) -> Text {
+  sections = [
+    "LAYOUT SPECIFICATION\nShapes are time × height × latitude × longitude. Nothing is compressed.",
+    archive_section(plan),
+    chunk_section(plan.layout()),
+    file_section(plan),
+  ].list() + Reader.all.map(reader => reader_section(plan, reader))
+
+  "{sections.join("\n\n")}\n"
+}
+
+fn section(title: Str, rows: [(Str, Text)]) -> Text {
+  lines = rows.map(((label, value)) => "  {label.pad_end(18)}{value}")
+  "{title}\n{lines.join("\n")}"
+}
+
+fn size(bytes: i128) -> Text {
+  if bytes < 1000 { counted(bytes, "byte") } else { "{exact(bytes)} bytes ({words.bytes(bytes)})" }
+}
+
+fn archive_section(plan: Plan) -> Text {
+  layout = plan.layout()
+  section("Archive", [
+    ("Shape", dimensions(layout.size())),
+    ("Time step", plan.brief.archive.cadence.label),
+    ("Precision", "{layout.precision.label}, in steps of {layout.precision.step}"),
+    ("Temperatures", size(layout.data_bytes())),
+  ])
+}
+
+fn chunk_section(layout: Layout) -> Text {
+  edges = if layout.edges is :padded { "padded to full size" } else { "stored short" }
+  section("Chunks", [
+    ("Shape", dimensions(layout.chunk())),
+    ("Full size", size(layout.chunk_bytes())),
+    ("Count", exact(layout.chunk_count())),
+    ("Partial", "{exact(layout.partial_chunk_count())}, {edges}"),
+    ("Padding", size(layout.padding_bytes())),
+  ])
+}
+
+fn verdict(is_allowed: Bool, limit: Str) -> Text {
+  if is_allowed { "within the limit of {limit}" } else { "OVER the limit of {limit}" }
+}
+
+fn file_section(plan: Plan) -> Text {
+  (layout, limits) = (plan.layout(), plan.brief.limits)
+  count_verdict = verdict(limits.allow_count(layout), exact(limits.files))
+  size_verdict = verdict(limits.allow_size(layout), words.exact_bytes(limits.file_bytes))
+  section("Files, apart from metadata", [
+    ("Chunks in a file", "{dimensions(layout.per_file())} = {exact(layout.chunks_per_file())}"),
+    ("Count", "{exact(layout.file_count())}, {count_verdict}"),
+    ("Largest", "{size(layout.largest_file_bytes())}, {size_verdict}"),
+    ("Indexes", size(layout.index_bytes())),
+    ("Total stored", size(layout.stored_bytes())),
+  ])
+}
+
+fn reader_section(plan: Plan, reader: Reader) -> Text {
+  (request, cost) = (plan.request(reader), plan.cost(reader))
+  places = Axis.all.map(axis => measures.place(plan.brief.archive, axis, request.at(axis)))
+  section(reader.label, [
+    ("Covers", places.join("; ")),
+    ("Touches", "{counted(cost.chunks, "chunk")} in {counted(cost.files, "file")}"),
+    ("Asks for", size(cost.wanted_bytes)),
+    ("Fetches", size(cost.fetched_bytes)),
+    (
+      "Wastes",
+      "{size(cost.wasted_bytes())}, {words.percent(cost.wasted_bytes(), cost.fetched_bytes)}",
+    ),
+  ])
+}
+
+const little_endian = `{"name": "bytes", "configuration": {"endian": "little"}}`
+
+table fill_value(precision: Precision) -> Str {
+  :float64 or :float32 => `"NaN"`
+  :int16               => "-32768"
+  :int8                => "-128"
+}
+
+// Each packing spans at least 170 K to 340 K.
+table attributes(precision: Precision) -> Str {
+  :float64 or :float32 => `{"units": "K"}`
+  :int16               => `{"units": "K", "scale_factor": 0.003, "add_offset": 255.0}`
+  :int8                => `{"units": "K", "scale_factor": 0.7, "add_offset": 255.0}`
+}
+
+// The metadata of a Zarr version 3 array. What Zarr calls its chunk grid is the grid of files.
+pub fn zarr_metadata(layout: Layout) -> Text {
+  """
+    \{
+      "zarr_format": 3,
+      "node_type": "array",
+      "dimension_names": ["time", "height", "latitude", "longitude"],
+      "shape": {sides(layout, cut => cut.size)},
+      "data_type": "{layout.precision.name}",
+      "fill_value": {fill_value(layout.precision)},
+      "attributes": {attributes(layout.precision)},
+      "chunk_key_encoding": \{"name": "default"},
+      "chunk_grid": \{"name": "regular", "configuration": \{
+        "chunk_shape": {sides(layout, cut => cut.file_length())}
+      }},
+      "codecs": [{if layout.chunks_per_file() == 1 { little_endian } else { sharding(layout) }}]
+    }
+
+    """
+}
+
+fn sharding(layout: Layout) -> Text {
+  """
+    \{"name": "sharding_indexed", "configuration": \{
+        "chunk_shape": {sides(layout, cut => cut.chunk)},
+        "codecs": [{little_endian}],
+        "index_codecs": [{little_endian}, \{"name": "crc32c"}],
+        "index_location": "end"
+      }}
+    """
+}
+
+fn sides(layout: Layout, side: fn(Cut) -> Int) -> Text {
+  "[{Axis.all.map(axis => "{side(layout.cuts.at(axis))}").join(", ")}]"
+}
