@@ -1,6 +1,7 @@
 import icons { Icon }
 import widgets/toasts
 import ./views/controls { Controls }
+import ./views/specification { Specification }
 import ./views/stage { Stage }
 import ./views/suggestions { Suggestions }
 import ./views/totals { Totals }
@@ -24,6 +25,7 @@ view Page() {
       <Controls/>
       <div class="results">
         <Suggestions/>
+        <Specification/>
       </div>
     </main>
     <toasts.ToastList/>

@@ -24,8 +24,10 @@ pub view Tradeoff(suggestions: List<Rated>, chosen: Int, in_use: Rated, on.choos
   <svg viewBox="0 0 520 326" role="img" aria-label="The wait for a map against the wait for a town">
     <Axes scale={scale}/>
     <polyline points={points.map(point => "{point.x},{point.y}").join(" ")}/>
+    // A dot is a shortcut for the slider beside the chart, which the keyboard can use.
     for i, point in points key i {
       <circle
+        role="presentation"
         class="suggestion"
         class.chosen={i == chosen}
         cx={point.x}

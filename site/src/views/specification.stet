@@ -1,0 +1,106 @@
+// What the curator takes away: each reader's costs, and the layout as a document.
+import browser
+import fields
+import icons { Icon }
+import extra/code_view
+import extra/data_table
+import widgets/tabs
+import ../documents
+import ../editor
+import ../rules/plan { Plan }
+import ../rules/readers { Reader }
+import ../words
+
+table Paper     | file_name: Str {
+  specification | "layout.txt"
+  zarr          | "zarr.json"
+}
+
+// The floats only sort the table. Its cells are written from the exact counts.
+data Row { reader: Reader, chunks: F64, files: F64, asked: F64, fetched: F64, wasted: F64 }
+Row is fields.Fields
+
+fn row_for(plan: Plan, reader: Reader) -> Row {
+  cost = plan.cost(reader)
+  Row {
+    reader,
+    chunks: F64(cost.chunks),
+    files: F64(cost.files),
+    asked: F64(cost.wanted_bytes),
+    fetched: F64(cost.fetched_bytes),
+    wasted: F64(cost.wasted_bytes()),
+  }
+}
+
+fn cell_text(plan: Plan, reader: Reader, field: Str) -> Text {
+  cost = plan.cost(reader)
+  match field {
+    "chunks" => words.exact(cost.chunks)
+    "files" => words.exact(cost.files)
+    "asked" => words.bytes(cost.wanted_bytes)
+    "fetched" => words.bytes(cost.fetched_bytes)
+    "wasted" => words.bytes(cost.wasted_bytes())
+    else => reader.label
+  }
+}
+
+pub view Specification() {
+  <section class="panel" id="specification">
+    <hgroup>
+      <h2>"Layout specification"</h2>
+      <p>"What each reader pays for this layout, and the whole of it to the byte."</p>
+    </hgroup>
+    <ReaderTable/>
+    <Papers/>
+  </section>
+}
+
+view ReaderTable() {
+  live columns = [
+    data_table.column("reader", "Request"),
+    data_table.column("chunks", "Chunks", numeric: true),
+    data_table.column("files", "Files", numeric: true),
+    data_table.column("asked", "Asked for", numeric: true),
+    data_table.column("fetched", "Fetched", numeric: true),
+    data_table.column("wasted", "Wasted", numeric: true),
+  ]
+  live rows = Reader.all.map(reader => row_for(editor.current, reader))
+  live table = data_table.table(@rows, row => row.reader.name, @columns)
+
+  <data_table.Table table={@table} label="What each reader fetches">
+    view cell(row, field) { {cell_text(editor.current, row.reader, field)} }
+  </data_table.Table>
+}
+
+view Papers() {
+  var paper = Paper.specification
+  live text = match @paper {
+    :specification => documents.specification(editor.current)
+    :zarr => documents.zarr_metadata(editor.layout)
+  }
+
+  <div class="row">
+    <tabs.Tabs
+      id="papers"
+      aria-label="Documents"
+      items={Paper.all}
+      selected={@paper}
+      on.select={@paper = value}
+    >
+      view label(choice) { {choice.file_name} }
+    </tabs.Tabs>
+    <button class="end" on.click={Files.download(File([@text], @paper.file_name))}>
+      <Icon name={icons.download}/>"Download"
+    </button>
+  </div>
+  <tabs.Panel id="papers" class="paper">
+    if @paper is :zarr
+        and editor.layout.edges is :trimmed
+        and editor.layout.partial_chunk_count() > 0 {
+      <p class="alert warning">
+        "Zarr always pads partial chunks. Set them to Padded to see the sizes that it will store."
+      </p>
+    }
+    <code_view.Code text={@text} title={@paper.file_name} line_numbers={false}/>
+  </tabs.Panel>
+}

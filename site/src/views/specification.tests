@@ -1,0 +1,35 @@
+import test_tabs { css, role }
+import ../helpers { open_still }
+
+with test_tabs
+
+test "the table has each reader's costs, and sorts by their values" {
+  tab = open_still()
+  expect tab.texts(css("tbody td"))[6..12]
+    == ["One town's century", "11", "11", "146 kB", "217 MB", "217 MB"]
+  tab.click(role(:button, "Wasted"))
+  expect tab.texts(css("tbody td"))[..6]
+    == ["A Pacific decade", "12", "8", "105 MB", "237 MB", "131 MB"]
+}
+
+test "the download is the document that shows, with petabytes to the byte" {
+  tab = open_still()
+  tab.type("Archive", "An hourly century at 1 km")
+  tab.click("Download")
+  tab.click(role(:tab, "zarr.json"))
+  tab.click("Download")
+  files = tab.downloads()
+  expect files.map(file => file.name) == ["layout.txt", "zarr.json"]
+
+  // That is 3,653 × 137 × 36 × 72 chunks of 240 MB, and an index of 196 bytes for each twelve.
+  expect files[0].text().contains("Total stored      311,326,800,067,516,896 bytes (311 PB)")
+  expect files[1].text().contains(`"shape": [876600, 137, 18000, 36000]`)
+}
+
+test "the Zarr metadata warns that Zarr can't store chunks short" {
+  tab = open_still()
+  tab.click(role(:tab, "zarr.json"))
+  expect tab.count(css(".paper .alert")) == 0
+  tab.type("Partial chunks", "Stored short")
+  expect tab.count(css(".paper .alert")) == 1
+}
