@@ -24,6 +24,8 @@
 .masthead hgroup { flex: 1 1 16rem }
 .masthead h1 { margin: 0; font-size: 1.25rem }
 .masthead p { margin: 0; color: var(--muted-foreground) }
+.masthead .row { --gap: .25rem }
+#damaged-link { margin-bottom: .9rem }
 
 .workbench { display: grid; grid-template-columns: 20rem minmax(0, 1fr); gap: .75rem 1rem; align-items: start }
 .results { grid-column: 2; display: grid; grid-template-columns: minmax(0, 1fr); gap: .75rem }

@@ -1,23 +1,41 @@
-import icons { Icon }
+import widgets/shortcuts
 import widgets/toasts
+import widgets/tooltips
+import ./editor
+import ./link
 import ./views/controls { Controls }
+import ./views/masthead { Masthead }
 import ./views/specification { Specification }
 import ./views/stage { Stage }
 import ./views/suggestions { Suggestions }
 import ./views/totals { Totals }
 
+type Step = back | forward
+
 view Page() {
-  <div class="app dark">
-    <header class="masthead">
-      <Icon name={icons.boxes}/>
-      <hgroup>
-        <h1>"Climate Data Chunk Shaper"</h1>
-        <p>
-          "A reader must fetch a whole chunk to get any of it. Shape the chunks, and see who pays."
-        </p>
-      </hgroup>
-    </header>
-    <main class="workbench">
+  var listener = shortcuts.Listener()
+  live commands = [
+    shortcuts.Command { id: Step.back, label: "Undo", keys: "mod+z" },
+    shortcuts.Command { id: Step.forward, label: "Redo", keys: "mod+shift+z" },
+  ]
+
+  fn hear(key: KeyEvent) {
+    step = @listener.press(key, @commands) else return
+    match step {
+      :back => editor.step_back()
+      :forward => editor.step_forward()
+    }
+  }
+
+  <div class="app dark" on.keydown={hear(event)}>
+    <Masthead/>
+    if link.is_damaged() {
+      <p class="alert warning" id="damaged-link">
+        "This link's layout can't be read, so here is the sample."
+      </p>
+    }
+    // Every field's change bubbles up to here. A slider that is let go where it began sends none.
+    <main class="workbench" on.change={editor.settle()} on.pointerup={editor.settle()}>
       <div class="results">
         <Stage/>
         <Totals/>
@@ -29,5 +47,6 @@ view Page() {
       </div>
     </main>
     <toasts.ToastList/>
+    <tooltips.Tooltips/>
   </div>
 }

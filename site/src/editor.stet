@@ -1,4 +1,6 @@
 // The plan that is being worked on, and every way to change it.
+import extra/undo
+import ./link
 import ./rules/archive { Cadence, Sample }
 import ./rules/axes { Axis }
 import ./rules/connection { Connection }
@@ -9,7 +11,11 @@ import ./rules/plan { Plan }
 import ./rules/readers { Reader }
 import ./rules/span { Length, Position, Span }
 
-pub var current = Plan.starting_from(:century)
+pub var current = first_plan()
+
+// The plan as the last finished change left it. `current` runs ahead while a slider is held.
+var settled = first_plan()
+var history = undo.History<Plan>.new()
 
 // These two only choose what the cube shows, so they aren't part of the plan.
 pub var reader = Reader.map
@@ -19,6 +25,31 @@ pub live brief = @current.brief
 pub live archive = @brief.archive
 pub live layout = @current.layout()
 pub live request = @current.request(@reader)
+pub live can_undo = @history.can_undo()
+pub live can_redo = @history.can_redo()
+
+fn first_plan() -> Plan { link.read_plan() else Plan.starting_from(:century) }
+
+// Makes all that has changed since the last call into one step for Undo.
+pub fn settle() {
+  if @current == @settled { return }
+  @history.record(@settled)
+  keep_current()
+}
+
+fn keep_current() {
+  @settled = @current
+  link.write_plan(@current)
+}
+
+pub fn step_back() {
+  settle()
+  if @history.undo(edit @current) { keep_current() }
+}
+
+pub fn step_forward() {
+  if @history.redo(edit @current) { keep_current() }
+}
 
 pub fn watch(chosen: Reader) {
   @reader = chosen
@@ -55,4 +86,7 @@ pub fn limit_file_bytes(bytes: Limit) { @current.brief.limits.file_bytes = bytes
 
 pub fn set_connection(connection: Connection) { @current.brief.connection = connection }
 
-pub fn adopt(suggested: Layout) { @current.adopt(suggested) }
+pub fn adopt(suggested: Layout) {
+  @current.adopt(suggested)
+  settle()
+}

@@ -1,4 +1,5 @@
 // Everything that the curator has chosen.
+import json { Json }
 import ./archive { Sample, sample_chunk }
 import ./axes { Axis, Request, Shape, shape }
 import ./cost { Cost, cost_of, fits, fitted_request }
@@ -11,6 +12,7 @@ import ./suggest { Brief }
 // `chunk`, `per_file` and `own_request` are kept as they were given, and are fitted to the archive
 // when they're used. So dragging one slider to its end and back loses none of the other choices.
 pub data Plan { brief: Brief, chunk: Shape, per_file: Shape, own_request: Request? = none }
+pub Plan is Json
 
 table sample_limits(sample: Sample) -> Limits {
   :classroom  => Limits { files: 50, file_bytes: 10_000 }

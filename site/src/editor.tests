@@ -1,0 +1,80 @@
+import test_tabs { BrowserTab, css, open_tab }
+import ./helpers { enter, open_still }
+
+with test_tabs
+
+test "undo and redo go through typing, a suggestion and a sample" {
+  tab = open_still()
+  expect tab.is_disabled("Undo") and tab.is_disabled("Redo")
+  enter(tab, "Time chunk", "77")
+  tab.click("Use this shape")
+  suggested = tab.value("Time chunk")
+  tab.type("Archive", "A month, small enough to count")
+  for earlier in [suggested, "77", "3,650"] {
+    tab.click("Undo")
+    expect tab.value("Time chunk") == earlier
+  }
+
+  expect tab.is_disabled("Undo")
+  tab.click("Redo")
+  expect tab.value("Time chunk") == "77"
+  enter(tab, "Time chunk", "78")
+  expect tab.is_disabled("Redo")
+}
+
+fn drag_latitude(tab: BrowserTab, path: [F64]) {
+  for i, x in path {
+    tab.point_at("Latitude chunk slider", x, 8.0)
+    if i == 0 { tab.pointer_down() }
+  }
+
+  tab.pointer_up()
+}
+
+test "a drag that ends at the stop where it began can be undone, by the keys too" {
+  tab = open_still()
+  enter(tab, "Latitude chunk", "31")
+  drag_latitude(tab, [116.0, 50.0, 116.0])
+  expect tab.value("Latitude chunk") == "30" and not tab.address().contains("31")
+  tab.press("ctrl+z")
+  expect tab.value("Latitude chunk") == "31"
+  tab.press("ctrl+shift+z")
+  expect tab.value("Latitude chunk") == "30"
+}
+
+test "a whole drag is one step, and an entry that is refused is none" {
+  tab = open_still()
+  drag_latitude(tab, [90.0, 50.0, 2.0])
+  expect tab.value("Latitude chunk") == "1"
+  enter(tab, "Latitude chunk", "0")
+  tab.click("Undo")
+  expect tab.value("Latitude chunk") == "30" and tab.is_disabled("Undo")
+}
+
+test "a copied link opens the same layout for someone else" {
+  tab = open_still()
+  enter(tab, "Time chunk", "77")
+  enter(tab, "Most files", "9,007,199,254,740,993")
+  tab.click("Copy link")
+  expect tab.copied() is some(copied) and copied.ends_with(tab.address())
+  other = open_tab(tab.address(), browser: "friend")
+  expect other.value("Time chunk") == "77" and other.value("Most files") == "9,007,199,254,740,993"
+}
+
+test "a reload keeps the layout as Undo left it" {
+  tab = open_still()
+  enter(tab, "Time chunk", "77")
+  enter(tab, "Time chunk", "78")
+  tab.click("Undo")
+  tab.reload()
+  expect tab.value("Time chunk") == "77"
+}
+
+test "a damaged link says so, until the plan is changed" {
+  tab = open_still("/?plan=%7B%22brief")
+  expect tab.is_visible(css("#damaged-link")) and tab.value("Time chunk") == "3,650"
+  enter(tab, "Time chunk", "77")
+  expect not tab.is_visible(css("#damaged-link"))
+  tab.visit(tab.address().replace("77", "0"))
+  expect tab.is_visible(css("#damaged-link"))
+}
