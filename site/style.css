@@ -14,6 +14,8 @@
 :root, .dark {
   --background: light-dark(#fff, #0d111b);
   --card: light-dark(#fff, #141a28);
+  --muted: light-dark(#f1f3f7, #1d2538);
+  --secondary: light-dark(#f1f3f7, #232c43);
   --border: light-dark(#d9dde6, #273047);
 }
 
@@ -30,7 +32,7 @@
 .workbench { display: grid; grid-template-columns: 20rem minmax(0, 1fr); gap: .75rem 1rem; align-items: start }
 .results { grid-column: 2; display: grid; grid-template-columns: minmax(0, 1fr); gap: .75rem }
 
-.panel { display: grid; grid-template-columns: minmax(0, 1fr); gap: .9rem; padding: 1rem; background: var(--card); border: 1px solid var(--border); border-radius: var(--panel-radius); scroll-margin: .75rem }
+.panel { --background: var(--card); display: grid; grid-template-columns: minmax(0, 1fr); gap: .9rem; padding: 1rem; background: var(--card); border: 1px solid var(--border); border-radius: var(--panel-radius); scroll-margin: .75rem }
 .panel h2 { margin: 0; font-size: 1.1rem }
 
 input.count { width: 100%; min-width: 0; color: var(--foreground); font-size: var(--font-size); font-variant-numeric: tabular-nums; text-align: end }
@@ -43,7 +45,9 @@ input[type=range] { width: 100%; min-width: 0; margin: 0 }
 @media (width < 56rem) {
   .app { padding-inline: .75rem }
   .workbench { grid-template-columns: minmax(0, 1fr) }
-  .results { grid-column: 1 }
+  /* The controls come straight after the cube, so that both can be seen at once. */
+  .results { display: contents }
+  .totals, .panel { order: 2 }
 }
 
 /* A swatch before a word ties it to that color in the drawings. */

@@ -1,5 +1,5 @@
 import test_tabs { css, open_tab }
-import ./helpers { enter }
+import ./helpers { enter, open_still }
 
 with test_tabs
 
@@ -62,4 +62,32 @@ test "an archive can be made smaller than its chunk, and then swapped for a samp
   expect tab.value("Archive") == ""
   tab.type("Archive", "An hourly century at 1 km")
   expect tab.texts(css("#data-size")) == ["311 PB"]
+}
+
+test "the page fits a phone, even with petabytes and a request of one's own" {
+  tab = open_still()
+  tab.resize(360, 740)
+  tab.type("Archive", "An hourly century at 1 km")
+  tab.click(css(".reader-name", text: "Your own request"))
+  expect not tab.overflows_horizontally(css("html"))
+}
+
+test "the smallest and the largest archives can be shown" {
+  set_time_limit(120s)
+
+  // The largest has 1e32 values of 4 bytes, and an index of 196 bytes for each twelve.
+  (side, stored) = each(("1", "4 B"), ("100,000,000", "2033 QB"))
+  tab = open_still()
+  tab.click("Change its dimensions")
+  for axis in ["Time", "Height", "Latitude", "Longitude"] {
+    enter(tab, "{axis} size", side)
+    enter(tab, "{axis} chunk", "1")
+  }
+
+  expect tab.texts(css(".totals .figure"))[0] == stored
+}
+
+test "random use never breaks the page" {
+  set_time_limit(120s)
+  open_still().run_random_steps(80)
 }

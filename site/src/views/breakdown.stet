@@ -1,5 +1,5 @@
 // Where one reader's bytes go, in all and along each axis.
-import ../drawing/blocks { asked_cells, close_up, fetched_cells, stretch }
+import ../drawing/blocks { asked_cells, chunks_per_line, close_up, fetched_cells, stretch }
 import ../editor
 import ../measures
 import ../rules/axes { Axis }
@@ -42,7 +42,9 @@ view Ruler(axis: Axis) {
       <g class="ruler-fetched">
         <Bars cut={cut} runs={fetched_cells(cut, span)} window={window} inset={0.0}/>
       </g>
-      <path d={stretch(cut, window, window).chunk_lines.map(x => "M{x} 0V1").join("")}/>
+      if chunks_per_line(cut, window) == 1 {
+        <path d={stretch(cut, window, window).chunk_lines.map(x => "M{x} 0V1").join("")}/>
+      }
       <g class="ruler-asked">
         <Bars cut={cut} runs={asked_cells(cut, span)} window={window} inset={0.25}/>
       </g>

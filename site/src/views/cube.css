@@ -5,10 +5,16 @@ figcaption { display: flex; flex-wrap: wrap; gap: .2rem .9rem; margin: 0; paddin
 #cube-scale { margin-inline-start: auto }
 
 /* A finger that moves up or down still scrolls the page. */
-#cube { align-self: center; width: 100%; max-height: max(22rem, 100dvh - 18rem); cursor: grab; touch-action: pan-y; user-select: none; outline-offset: -3px }
+#cube { align-self: center; width: 100%; max-height: max(22rem, 100dvh - 18rem); cursor: grab; touch-action: pan-y; user-select: none; outline: none }
+figure:has(#cube:focus-visible) { outline: 2px solid var(--ring); outline-offset: -2px }
 #cube:active { cursor: grabbing }
 #cube :global(:is(rect, path, polygon)) { vector-effect: non-scaling-stroke; stroke-linejoin: round }
 text { fill: #a9b8dc; font-size: 12.5px }
+
+@media (width < 36rem) {
+  #cube { margin-top: 2rem }
+  text { font-size: 17px }
+}
 
 .walls :global(.face-map .climate) { fill: url(#zones-map) }
 .walls :global(.face-side .climate) { fill: url(#zones-side); fill-opacity: .6 }
@@ -16,7 +22,7 @@ text { fill: #a9b8dc; font-size: 12.5px }
 .walls :global(.warm) { fill: #c4506a }
 .walls :global(.cool) { fill: #101c55 }
 .walls :global(.land) { fill: #fff; fill-opacity: .38 }
-.walls :global(.chunk-lines) { stroke: var(--stage); stroke-width: 2 }
+.walls :global(.chunk-lines) { stroke: var(--stage); stroke-width: 1.2; stroke-opacity: .75 }
 
 .glass :global(.pane) { fill: #9db8ff; fill-opacity: .03; stroke: #cddaff; stroke-opacity: .6 }
 .glass :global(.land) { display: none }

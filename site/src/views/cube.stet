@@ -43,7 +43,7 @@ pub view Cube() {
     <Toolbar/>
     <svg
       id="cube"
-      viewBox="-290 -235 580 470"
+      viewBox="-260 -230 520 460"
       role="img"
       tabindex="0"
       aria-label="The archive as a cube, with the fetched chunks lit. Drag it or use the arrow keys."
@@ -115,8 +115,9 @@ view Labels() {
     if is_south_near { "South Pole" } else { "North Pole" }
   </text>
   <text x={seam.x} y={seam.y + 10.0} text-anchor="middle">"180° seam"</text>
-  <text x={edge.x - 8.0} y={edge.y - 4.0} text-anchor="end">"{editor.upright.label} ↑"</text>
-  <text x={edge.x - 8.0} y={edge.y + 13.0} text-anchor="end">{length}</text>
+  <text transform="translate({edge.x - 10.0} {edge.y}) rotate(-90)" text-anchor="middle">
+    "{editor.upright.label}, {length} →"
+  </text>
 }
 
 // Says so when there are too many chunks to draw each one.
