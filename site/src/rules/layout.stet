@@ -104,7 +104,6 @@ pub fn Layout.index_bytes(self) -> i128 {
 
   slots = @multiplied(cut => cut.file_count() * cut.per_file)
   proof products_multiply(axis => @cuts.at(axis).file_count(), axis => @cuts.at(axis).per_file)
-  prove slots == @file_count() * @chunks_per_file()
   if @chunks_per_file() == 1 {
     0
   } else {

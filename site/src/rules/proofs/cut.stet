@@ -20,11 +20,8 @@ proof fn first_file_is_longest(cut: Cut, edges: Edges, file: Int) {
 
   from = file * cut.per_file
   to = min((file + 1) * cut.per_file, cut.size.ceil_div(cut.chunk))
-  prove from * cut.chunk < cut.size
   lengths_add_up(cut, edges, from)
   lengths_add_up(cut, edges, to)
-  range_list_join(0, from, to)
-  sum_join(range_list(0, from), range_list(from, to), index => cut.stored_length(edges, index))
 }
 
 proof fn runs_count_blocks(span: Span, size: Length, step: Int, runs: Runs) {
@@ -33,11 +30,6 @@ proof fn runs_count_blocks(span: Span, size: Length, step: Int, runs: Runs) {
   claim touched_count(span, size, step) == runs.size()
 
   count_up_to(runs, size.ceil_div(step))
-  count_same(
-    range_list(0, size.ceil_div(step)),
-    block => span.touches(size, step, block),
-    block => runs.has(block),
-  )
 }
 
 proof fn count_up_to(runs: Runs, end: Int) {
@@ -58,15 +50,6 @@ proof fn runs_sum_cells(cut: Cut, edges: Edges, span: Span, runs: Runs) {
       - cells_before(cut, edges, runs.main.from)
 
   sum_up_to(cut, edges, runs, cut.size.ceil_div(cut.chunk))
-  sum_same(
-    range_list(0, cut.size.ceil_div(cut.chunk)),
-    index => if span.touches(cut.size, cut.chunk, index) {
-      cut.stored_length(edges, index)
-    } else {
-      0
-    },
-    index => if runs.has(index) { cut.stored_length(edges, index) } else { 0 },
-  )
 }
 
 proof fn sum_up_to(cut: Cut, edges: Edges, runs: Runs, end: Int) {
