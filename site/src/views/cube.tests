@@ -11,6 +11,12 @@ fn pane(tab: BrowserTab, face: Str) -> List<F64> {
   })
 }
 
+// How far down the screen a face's corner is, which is the last number in its matrix.
+fn screen_y(tab: BrowserTab, face: Str) -> F64 {
+  matrix = tab.attribute(css(face), "transform") else panic("a face has a matrix")
+  matrix.replace(")", "").cut_last(' ').1?.to_float() else panic("a matrix ends with a number")
+}
+
 fn pose(tab: BrowserTab) -> Text? { tab.attribute(css(".walls .face-map"), "transform") }
 
 test "a day's map lights a decade of the whole world" {
@@ -76,4 +82,14 @@ test "a drag turns the cube, and ends when the pointer lifts" {
   tab.point_at(css("#cube"), 220.0, 100.0)
   wait(200ms)
   expect dragged != first and pose(tab) == dragged
+}
+
+test "a balloon's column stands on the floor and reaches the top of the cube" {
+  tab = open_still()
+  tab.click(css(".reader-name", text: "A balloon's year"))
+  expect tab.is_visible("Height, 17 levels →")
+
+  // At the first tilt, the cube's height of 200 is foreshortened to 176.
+  rise = screen_y(tab, ".walls .face-map") - screen_y(tab, ".fetched .face-map")
+  expect rise.round() == 176.0
 }
