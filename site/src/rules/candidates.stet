@@ -46,8 +46,11 @@ fn chunk_shapes(archive: Archive) -> Set<Shape> {
     }
   }
 
-  // One chunk for everything needs no index or padding, so it may fit when nothing else does.
-  shapes.add(size)
+  // A stack of whole levels needs little index or padding, so it may fit when nothing else does.
+  for levels in ladder(size.height) {
+    shapes.add(shape(size.time, evened(levels, size.height), size.latitude, size.longitude))
+  }
+
   shapes
 }
 

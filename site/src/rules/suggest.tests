@@ -49,6 +49,12 @@ test "hundreds of petabytes are packed into few enough files" {
   }
 }
 
+test "levels that are smaller than an index entry are stacked in a chunk" {
+  var brief = brief_for(:century, 5, 100)
+  brief.archive.size = shape(1, 26, 1, 1)
+  expect suggest(brief).size > 0
+}
+
 type Side = Int where 1 <= it <= 400
 type FileBytes = Int where 100 <= it <= 1_000_000_000
 
