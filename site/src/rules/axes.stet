@@ -40,10 +40,22 @@ pub fn PerAxis.at<T: Copy>(self, axis: Axis) -> T {
 }
 
 pub fn PerAxis.set(edit self, axis: Axis, take value: T) {
+  claim identical(@time, if axis is :time { old value } else { old @time })
+  claim identical(@height, if axis is :height { old value } else { old @height })
+  claim identical(@latitude, if axis is :latitude { old value } else { old @latitude })
+  claim identical(@longitude, if axis is :longitude { old value } else { old @longitude })
+
   match axis {
     :time => @time = value
     :height => @height = value
     :latitude => @latitude = value
     :longitude => @longitude = value
   }
+}
+
+// Most claims are written with these helpers, so one that mixed up two axes would go unseen there.
+pub proof fn axes_are_kept_apart(sides: Shape) {
+  claim sides.at(:time) == sides.time and sides.at(:height) == sides.height
+  claim sides.at(:latitude) == sides.latitude and sides.at(:longitude) == sides.longitude
+  claim per_axis(axis => sides.at(axis)) == sides
 }

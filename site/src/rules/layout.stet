@@ -27,13 +27,36 @@ pub fn Layout.fitted(
 ) -> Layout {
   claim result.size() == size and result.precision == precision and result.edges == edges
 
+  // The chunk and the chunks in a file are the curator's, or else the most that the axis has.
+  claim every axis: Axis {
+    result.chunk().at(axis) == min(chunk.at(axis), size.at(axis))
+  }
+
+  claim every axis: Axis {
+    result.per_file().at(axis) == min(per_file.at(axis), result.cuts.at(axis).chunk_count())
+  }
+
   cuts = per_axis(axis => Cut.fitted(size.at(axis), chunk.at(axis), per_file.at(axis)))
   Layout { cuts, precision, edges }
 }
 
-pub fn Layout.size(self) -> Shape { per_axis(axis => @cuts.at(axis).size) }
-pub fn Layout.chunk(self) -> Shape { per_axis(axis => @cuts.at(axis).chunk) }
-pub fn Layout.per_file(self) -> Shape { per_axis(axis => @cuts.at(axis).per_file) }
+pub fn Layout.size(self) -> Shape {
+  claim every axis: Axis { result.at(axis) == @cuts.at(axis).size }
+
+  per_axis(axis => @cuts.at(axis).size)
+}
+
+pub fn Layout.chunk(self) -> Shape {
+  claim every axis: Axis { result.at(axis) == @cuts.at(axis).chunk }
+
+  per_axis(axis => @cuts.at(axis).chunk)
+}
+
+pub fn Layout.per_file(self) -> Shape {
+  claim every axis: Axis { result.at(axis) == @cuts.at(axis).per_file }
+
+  per_axis(axis => @cuts.at(axis).per_file)
+}
 
 fn Layout.multiplied(self, side: fn(Cut) -> Cells) -> Count {
   volume(per_axis(axis => side(@cuts.at(axis))))

@@ -34,12 +34,19 @@ pub fn Plan.starting_from(sample: Sample) -> Plan {
 }
 
 pub fn Plan.layout(self) -> Layout {
+  claim @brief.is_stored_by(result)
+  claim every axis: Axis {
+    result.chunk().at(axis) == min(@chunk.at(axis), @brief.archive.size.at(axis))
+      and result.per_file().at(axis) == min(@per_file.at(axis), result.cuts.at(axis).chunk_count())
+  }
+
   Layout.fitted(@brief.archive.size, @chunk, @per_file, @brief.precision, @brief.edges)
 }
 
 pub fn Plan.adopt(edit self, suggested: Layout) {
   // Fitting leaves a suggestion just as it was, so it still keeps to the limits once it's in use.
   claim if suggested.size() == @brief.archive.size { @layout().cuts == suggested.cuts }
+  claim if @brief.is_stored_by(suggested) { @layout() == suggested }
   claim @brief == old @brief
 
   @chunk = suggested.chunk()

@@ -20,6 +20,10 @@ pub data Brief {
   connection: Connection,
 }
 
+pub spec fn Brief.is_stored_by(self, layout: Layout) -> Bool {
+  layout.size() == @archive.size and layout.precision == @precision and layout.edges == @edges
+}
+
 pub data Rated { layout: Layout, map_seconds: F64, town_seconds: F64 }
 
 pub fn Brief.rate(self, layout: Layout) -> Rated {
@@ -35,11 +39,7 @@ pub fn suggest(brief: Brief) -> List<Rated> {
   claim every suggestion in result { brief.limits.are_kept_by(suggestion.layout) }
 
   // The limits are never met by leaving out data or by rounding it more coarsely.
-  claim every suggestion in result {
-    suggestion.layout.size() == brief.archive.size
-      and suggestion.layout.precision == brief.precision
-      and suggestion.layout.edges == brief.edges
-  }
+  claim every suggestion in result { brief.is_stored_by(suggestion.layout) }
 
   Brief { archive, precision, edges, limits, .. } = brief
   var allowed = List<Rated>()
