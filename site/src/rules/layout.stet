@@ -2,7 +2,8 @@
 must not panic
 
 import ./axes { Axis, PerAxis, Shape, per_axis }
-import ./cut { Cells, Cut, Edges }
+import ./box_sum { box_sum, box_sum_factors }
+import ./cut { Cells, Cut, Edges, files_add_up }
 import ./volume { Count, product, product_grows, products_multiply, volume }
 
 pub const index_entry_bytes = 16
@@ -110,7 +111,12 @@ pub fn Layout.padding_bytes(self) -> i128 {
     == @precision.bytes
       * product(axis => cells_in_chunks(@cuts.at(axis), @edges, 0, @cuts.at(axis).chunk_count()))
   claim if @edges is :trimmed { result == 0 }
+  claim result >= 0
 
+  proof product_grows(
+    axis => @cuts.at(axis).size,
+    axis => @cuts.at(axis).stored_cells(@edges, @cuts.at(axis).chunk_count()),
+  )
   stored = @multiplied(cut => cut.stored_cells(@edges, cut.chunk_count()))
   stored * @precision.bytes - @data_bytes()
 }
@@ -118,6 +124,9 @@ pub fn Layout.padding_bytes(self) -> i128 {
 // A file of several chunks is a Zarr shard. Its index has an offset and a length for each chunk
 // that it has room for, and a checksum. A file of one chunk needs no index.
 pub fn Layout.index_bytes_per_file(self) -> i128 {
+  // These are Zarr's numbers: two of 64 bits for each chunk, and a CRC of 32 bits.
+  claim result * 8 == if @chunks_per_file() == 1 { 0 } else { @chunks_per_file() * 2 * 64 + 32 }
+
   slots = @chunks_per_file()
   if slots == 1 { 0 } else { slots * index_entry_bytes + checksum_bytes }
 }
@@ -134,7 +143,25 @@ pub fn Layout.index_bytes(self) -> i128 {
   }
 }
 
-pub fn Layout.stored_bytes(self) -> i128 { @data_bytes() + @padding_bytes() + @index_bytes() }
+pub fn Layout.stored_bytes(self) -> i128 {
+  // It's the size of every file, with its padding and its index, added up one file at a time.
+  claim result == box_sum(@files_along(), file => @file_bytes(file))
+
+  proof box_sum_factors(
+    @files_along(),
+    file => @file_bytes(file),
+    (axis, file) => @cuts.at(axis).cells_in_file(@edges, file),
+    @precision.bytes,
+    @index_bytes_per_file(),
+  )
+  proof files_add_up(@cuts.time, @edges)
+  proof files_add_up(@cuts.height, @edges)
+  proof files_add_up(@cuts.latitude, @edges)
+  proof files_add_up(@cuts.longitude, @edges)
+  @data_bytes() + @padding_bytes() + @index_bytes()
+}
+
+pub spec fn Layout.files_along(self) -> Shape { per_axis(axis => @cuts.at(axis).file_count()) }
 
 // The size of one file, given its place along each axis.
 pub spec fn Layout.file_bytes(self, file: PerAxis<Int>) -> Int {

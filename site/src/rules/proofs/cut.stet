@@ -24,6 +24,24 @@ proof fn first_file_is_longest(cut: Cut, edges: Edges, file: Int) {
   lengths_add_up(cut, edges, to)
 }
 
+// Each chunk is in just one file.
+pub proof fn files_add_up(cut: Cut, edges: Edges) {
+  claim range_list(0, cut.file_count()).sum(file => cut.cells_in_file(edges, file))
+    == cut.stored_cells(edges, cut.chunk_count())
+
+  files_up_to(cut, edges, cut.file_count())
+}
+
+proof fn files_up_to(cut: Cut, edges: Edges, count: Int) {
+  require 0 <= count <= cut.file_count()
+  claim range_list(0, count).sum(file => cut.cells_in_file(edges, file))
+    == range_list(0, min(count * cut.per_file, cut.chunk_count()))
+      .sum(index => cut.stored_length(edges, index))
+  decreases count
+
+  if count > 0 { files_up_to(cut, edges, count - 1) }
+}
+
 proof fn runs_count_blocks(span: Span, size: Length, step: Int, runs: Runs) {
   require step >= 1 and runs.main.to <= size.ceil_div(step)
   require every block: Int { runs.has(block) == span.touches(size, step, block) }
