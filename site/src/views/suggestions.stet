@@ -115,12 +115,12 @@ view Offer(offer: Rated) {
 }
 
 view NothingFits() {
-  (needed, room) = (editor.layout.data_bytes(), editor.brief.limits.capacity())
+  room = editor.brief.limits.capacity()
 
   <p class="alert warning" id="nothing-fits">
-    if needed > room {
+    if editor.brief.limits.shortfall(editor.layout) is some(missing) {
       "No shape can fit. The limits hold {words.bytes(room)}, which is "
-      "{words.bytes(needed - room)} less than the temperatures take. "
+      "{words.bytes(missing)} less than the temperatures take. "
     } else {
       "No shape was found. The limits hold {words.bytes(room)}, which leaves little room for "
       "padding, indexes and files that aren't full. "

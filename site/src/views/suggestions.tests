@@ -51,6 +51,26 @@ test "limits that are too tight get the reason, and no shape" {
   expect tab.count(css("#offer")) == 1
 }
 
+test "limits that a shape fits to the byte aren't called impossible, though the search misses it" {
+  tab = open_still()
+  tab.type("Archive", "A month, small enough to count")
+
+  // Its 58,320 bytes are just two files of fifteen days.
+  enter(tab, "Most files", "2")
+  enter(tab, "Largest file allowed", "29,160 B")
+  for (axis, length) in [("Time", 15), ("Height", 3), ("Latitude", 9), ("Longitude", 18)] {
+    enter(tab, "{axis} chunk", "{length}")
+  }
+
+  expect tab.count(css(".totals .success")) == 2
+  expect tab.has_text(css("#nothing-fits"), "No shape was found.")
+  enter(tab, "Largest file allowed", "29,159 B")
+  expect tab.has_text(
+    css("#nothing-fits"),
+    "No shape can fit. The limits hold 58.3 kB, which is 2 B less",
+  )
+}
+
 test "a file size needs its unit" {
   tab = open_still()
   enter(tab, "Largest file allowed", each("5", "0 GB"))
