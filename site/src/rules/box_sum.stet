@@ -17,3 +17,7 @@ spec fn sum_over_map(sides: Shape, amount: fn(PerAxis<Int>) -> Int, time: Int, h
       .sum(longitude => amount(PerAxis { time, height, latitude, longitude }))
   })
 }
+
+pub spec fn box_count(sides: Shape, is_counted: fn(PerAxis<Int>) -> Bool) -> Int {
+  box_sum(sides, place => if is_counted(place) { 1 } else { 0 })
+}

@@ -161,7 +161,13 @@ pub fn Layout.stored_bytes(self) -> i128 {
   @data_bytes() + @padding_bytes() + @index_bytes()
 }
 
+pub spec fn Layout.chunks_along(self) -> Shape { per_axis(axis => @cuts.at(axis).chunk_count()) }
 pub spec fn Layout.files_along(self) -> Shape { per_axis(axis => @cuts.at(axis).file_count()) }
+
+// The size of one chunk, given its place along each axis.
+pub spec fn Layout.bytes_in_chunk(self, chunk: PerAxis<Int>) -> Int {
+  product(axis => @cuts.at(axis).stored_length(@edges, chunk.at(axis))) * @precision.bytes
+}
 
 // The size of one file, given its place along each axis.
 pub spec fn Layout.file_bytes(self, file: PerAxis<Int>) -> Int {

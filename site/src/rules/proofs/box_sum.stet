@@ -49,6 +49,41 @@ pub proof fn box_sum_factors(
   )
 }
 
+pub proof fn box_count_factors(
+  sides: Shape,
+  is_counted: fn(PerAxis<Int>) -> Bool,
+  passes: fn(Axis, Int) -> Bool,
+) {
+  require every place: PerAxis<Int> {
+    is_counted(place) == every axis: Axis { passes(axis, place.at(axis)) }
+  }
+
+  claim box_count(sides, is_counted)
+    == product(axis => range_list(0, sides.at(axis)).count(i => passes(axis, i)))
+
+  box_sum_factors(
+    sides,
+    place => if is_counted(place) { 1 } else { 0 },
+    (axis, i) => if passes(axis, i) { 1 } else { 0 },
+    1,
+    0,
+  )
+  prove every axis: Axis {
+    range_list(0, sides.at(axis)).count(i => passes(axis, i))
+      == range_list(0, sides.at(axis)).sum(i => if passes(axis, i) { 1 } else { 0 })
+  } by {
+    count_is_sum(sides.at(axis), i => passes(axis, i))
+  }
+}
+
+proof fn count_is_sum(count: Position, passes: fn(Int) -> Bool) {
+  claim range_list(0, count).count(passes)
+    == range_list(0, count).sum(i => if passes(i) { 1 } else { 0 })
+  decreases count
+
+  if count > 0 { count_is_sum(count - 1, passes) }
+}
+
 proof fn plane_sum_factors(
   rows: Length,
   columns: Length,
