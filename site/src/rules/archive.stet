@@ -9,6 +9,16 @@ pub table Cadence | steps_a_day: Int | label: Str {
   daily           | 1                | "Every day"
 }
 
+// The curator goes by the label, and the counts go by the number.
+claim every cadence: Cadence {
+  hours = 24 / cadence.steps_a_day
+  hours * cadence.steps_a_day == 24 and match hours {
+    1 => cadence.label == "Every hour"
+    24 => cadence.label == "Every day"
+    else => cadence.label == "Every {hours} hours"
+  }
+}
+
 pub data Archive { size: Shape, cadence: Cadence }
 
 // An archive to start from, with a chunk that someone might pick without much thought.

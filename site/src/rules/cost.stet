@@ -95,6 +95,13 @@ pub fn cost_of(layout: Layout, request: Request) -> Cost {
   }
 }
 
+// Whether a request fits, and wraps round no axis but longitude.
+pub spec fn lies_in(request: Request, size: Shape) -> Bool {
+  fits(request, size) and every axis: Axis {
+    axis is :longitude or request.at(axis).start + request.at(axis).length <= size.at(axis)
+  }
+}
+
 // The furthest along an axis that a span can start. Only longitude may wrap round.
 pub fn last_start(axis: Axis, size: Length, length: Length) -> Int {
   if axis is :longitude { size - 1 } else { size - length }
@@ -102,9 +109,15 @@ pub fn last_start(axis: Axis, size: Length, length: Length) -> Int {
 
 // Moves and shortens a request to lie in the archive.
 pub fn fitted_request(request: Request, size: Shape) -> Request {
-  claim fits(result, size)
+  claim lies_in(result, size)
+  claim if lies_in(request, size) { result == request }
+
+  // It's changed no more than it has to be, so one that is moved ends up against the edge.
   claim every axis: Axis {
-    axis is :longitude or result.at(axis).start + result.at(axis).length <= size.at(axis)
+    (wish, span) = (request.at(axis), result.at(axis))
+    end = span.start + if axis is :longitude { 1 } else { span.length }
+    span.length == min(wish.length, size.at(axis))
+      and (span.start == wish.start or (span.start < wish.start and end == size.at(axis)))
   }
 
   per_axis(axis => {

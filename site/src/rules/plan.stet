@@ -2,7 +2,7 @@
 import json { Json }
 import ./archive { Sample, sample_chunk }
 import ./axes { Axis, Request, Shape, shape }
-import ./cost { Cost, cost_of, fits, fitted_request }
+import ./cost { Cost, cost_of, fitted_request, lies_in }
 import ./layout { Layout }
 import ./limits { Limits }
 import ./readers { Reader }
@@ -54,7 +54,11 @@ pub fn Plan.adopt(edit self, suggested: Layout) {
 }
 
 pub fn Plan.request(self, reader: Reader) -> Request {
-  claim fits(result, @brief.archive.size)
+  claim lies_in(result, @brief.archive.size)
+  claim if reader is not :own { result == reader.request(@brief.archive) }
+  claim if reader is :own and @own_request is some(own) and lies_in(own, @brief.archive.size) {
+    result == own
+  }
 
   if reader is :own and @own_request is some(own) {
     return fitted_request(own, @brief.archive.size)

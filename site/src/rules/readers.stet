@@ -1,7 +1,7 @@
 // The people who read the archive, and the cells that each one asks for.
 import ./archive { Archive }
 import ./axes { PerAxis, Request }
-import ./cost { fits, fitted_request }
+import ./cost { fitted_request, lies_in }
 import ./span { Length, Span }
 
 pub table Reader | label: Str {
@@ -21,7 +21,33 @@ pub table description(reader: Reader) -> Str {
 }
 
 pub fn Reader.request(self, archive: Archive) -> Request {
-  claim fits(result, archive.size)
+  spec size = archive.size
+  spec steps = archive.cadence.steps_a_day
+  claim never panics
+  claim lies_in(result, size)
+  claim result.height == Span { start: 0, length: if self is :balloon { size.height } else { 1 } }
+
+  // A map is the whole globe for one day, from midnight.
+  claim if self is :map {
+    result.time.start % steps == 0
+      and result.time.length == min(steps, size.time)
+      and result.latitude == Span { start: 0, length: size.latitude }
+      and result.longitude == Span { start: 0, length: size.longitude }
+  }
+
+  // A town is one cell, for the last 100 years of 365¼ days.
+  claim if self is :town {
+    result.latitude.length == 1
+      and result.longitude.length == 1
+      and result.time.length == min((100 * 365 + 25) * steps, size.time)
+      and result.time.start + result.time.length == size.time
+  }
+
+  // However coarse the grid, the Pacific has the cells on both sides of the seam.
+  claim if self is :pacific {
+    result.longitude.asks_for(size.longitude, 0)
+      and result.longitude.asks_for(size.longitude, size.longitude - 1)
+  }
 
   fitted_request(
     match self {

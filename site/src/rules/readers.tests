@@ -1,4 +1,5 @@
 import ./archive { Sample }
+import ./cost { fits }
 
 fn spans(reader: Reader, sample: Sample) -> Text {
   request = reader.request(sample.archive())

@@ -34,3 +34,20 @@ test "a ruler draws what is asked for inside what is fetched" {
   expect tab.attribute(css(".ruler-latitude .ruler-fetched rect"), "x") == "0"
   expect tab.attribute(css(".ruler-latitude .ruler-asked rect"), "x") == "0.1"
 }
+
+test "a day's map has as many steps as the time step puts in a day" {
+  tab = open_still()
+  enter(tab, "Time chunk", "1")
+  tab.click("Change its dimensions")
+
+  // Each step is 180 × 360 values, in 48 chunks and 4 files.
+  for (time_step, asked, touched) in [
+    ("Every hour", "6.22 MB", "1,152 chunks in 96 files"),
+    ("Every 3 hours", "2.07 MB", "384 chunks in 32 files"),
+    ("Every 6 hours", "1.04 MB", "192 chunks in 16 files"),
+    ("Every day", "259 kB", "48 chunks in 4 files"),
+  ] {
+    tab.type("Time step", time_step)
+    expect tab.texts(css(".breakdown dd")) == [asked, asked, "0 B (0%)", touched]
+  }
+}
