@@ -9,7 +9,7 @@ import ./rules/layout { Layout, Precision }
 import ./rules/limits { Limit }
 import ./rules/plan { Plan }
 import ./rules/readers { Reader }
-import ./rules/span { Length, Position, Span }
+import ./rules/span { Length, Position }
 
 pub var current = first_plan()
 
@@ -72,13 +72,9 @@ pub fn set_precision(precision: Precision) { @current.brief.precision = precisio
 
 pub fn set_edges(edges: Edges) { @current.brief.edges = edges }
 
-pub fn move_request(axis: Axis, start: Position) {
-  @current.set_own_span(axis, Span { ..@current.request(:own).at(axis), start })
-}
+pub fn move_request(axis: Axis, start: Position) { @current.move_request(axis, start) }
 
-pub fn resize_request(axis: Axis, length: Length) {
-  @current.set_own_span(axis, Span { ..@current.request(:own).at(axis), length })
-}
+pub fn resize_request(axis: Axis, length: Length) { @current.resize_request(axis, length) }
 
 pub fn limit_files(count: Limit) { @current.brief.limits.files = count }
 

@@ -6,7 +6,7 @@ import ./cost { Cost, cost_of, fitted_request, lies_in }
 import ./layout { Layout }
 import ./limits { Limits }
 import ./readers { Reader }
-import ./span { Span }
+import ./span { Length, Position, Span }
 import ./suggest { Brief }
 
 // `chunk`, `per_file` and `own_request` are kept as they were given, and are fitted to the archive
@@ -67,8 +67,32 @@ pub fn Plan.request(self, reader: Reader) -> Request {
   reader.request(@brief.archive)
 }
 
-pub fn Plan.set_own_span(edit self, axis: Axis, span: Span) {
-  var own = @request(:own)
+// The curator's own request as she gave it, before it's fitted.
+fn Plan.wish(self) -> Request { @own_request else Reader.own.request(@brief.archive) }
+
+pub fn Plan.move_request(edit self, axis: Axis, start: Position) {
+  claim @changes_just(old self, axis, Span { start, length: (old @wish()).at(axis).length })
+
+  @set_own_span(axis, Span { ..@wish().at(axis), start })
+}
+
+pub fn Plan.resize_request(edit self, axis: Axis, length: Length) {
+  claim @changes_just(old self, axis, Span { start: (old @wish()).at(axis).start, length })
+
+  @set_own_span(axis, Span { ..@wish().at(axis), length })
+}
+
+// Whether one span of the request is new, and every other choice is still as it was given.
+spec fn Plan.changes_just(self, earlier: Plan, changed: Axis, span: Span) -> Bool {
+  own = @own_request else return false
+  given = earlier.own_request else earlier.request(:own)
+  self == Plan { ..earlier, own_request: own } and every axis: Axis {
+    own.at(axis) == if axis == changed { span } else { given.at(axis) }
+  }
+}
+
+fn Plan.set_own_span(edit self, axis: Axis, span: Span) {
+  var own = @wish()
   own.set(axis, span)
   @own_request = own
 }

@@ -37,3 +37,21 @@ test "a request stays inside an archive that shrinks" {
   enter(tab, "Time size", "10")
   expect tab.texts(css(".place"))[0] == "days 1 to 10"
 }
+
+test "a shortened request grows back, though another of its fields was changed meanwhile" {
+  tab = open_own()
+  enter(tab, "Longitude length", "200")
+  tab.click("Change its dimensions")
+  enter(tab, "Longitude size", "100")
+  enter(tab, each("Longitude start", "Height length"), "2")
+  expect tab.value("Longitude length") == "100"
+  enter(tab, "Longitude size", "360")
+  expect tab.value("Longitude length") == "200"
+}
+
+test "a request that is stretched over its whole axis and back is where it began" {
+  tab = open_own()
+  enter(tab, "Latitude length", "180")
+  enter(tab, "Latitude length", "37")
+  expect tab.texts(css(".place"))[2] == "72°N to 35°N"
+}
