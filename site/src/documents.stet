@@ -3,6 +3,7 @@ import ./measures { dimensions }
 import ./rules/axes { Axis }
 import ./rules/cut { Cut }
 import ./rules/layout { Layout, Precision }
+import ./rules/packing { packing_for }
 import ./rules/plan { Plan }
 import ./rules/readers { Reader }
 import ./words { counted, exact }
@@ -82,17 +83,16 @@ fn reader_section(plan: Plan, reader: Reader) -> Text {
 
 const little_endian = `{"name": "bytes", "configuration": {"endian": "little"}}`
 
-table fill_value(precision: Precision) -> Str {
-  :float64 or :float32 => `"NaN"`
-  :int16               => "-32768"
-  :int8                => "-128"
+fn fill_value(precision: Precision) -> Text {
+  if packing_for(precision) is some(packing) { "{packing.fill}" } else { `"NaN"` }
 }
 
-// Each packing spans at least 170 K to 340 K.
-table attributes(precision: Precision) -> Str {
-  :float64 or :float32 => `{"units": "K"}`
-  :int16               => `{"units": "K", "scale_factor": 0.003, "add_offset": 255.0}`
-  :int8                => `{"units": "K", "scale_factor": 0.7, "add_offset": 255.0}`
+fn attributes(precision: Precision) -> Text {
+  packing = packing_for(precision) else return `{"units": "K"}`
+  scale = packing.scale.text().without_trailing_zeros()
+  """
+    \{"units": "K", "scale_factor": {scale}, "add_offset": {packing.offset}.0}
+    """
 }
 
 // The metadata of a Zarr version 3 array. What Zarr calls its chunk grid is the grid of files.

@@ -1,4 +1,5 @@
 import json
+import ./rules/archive { Sample }
 import ./rules/axes { shape }
 
 test "the specification of a small archive matches a count by hand" {
@@ -55,4 +56,113 @@ test "files of one chunk aren't sharded" {
   plan = Plan { ..Plan.starting_from(:classroom), per_file: shape(1, 1, 1, 1) }
   metadata = json.parse(zarr_metadata(plan.layout()))
   expect metadata.at("codecs").item(0).at("name").text() == "bytes"
+}
+
+test "the metadata of a small archive matches one that was written by hand" {
+  layout = Layout { ..Plan.starting_from(:classroom).layout(), precision: :int16 }
+  expect json.normalize(zarr_metadata(layout)) == json.normalize(classroom_metadata)
+}
+
+const classroom_metadata: [u8] = embed "golden/zarr.json"
+
+// What Zarr would store. This model reads only the metadata, and shares no code with the layout.
+data Stored { chunks: i128, files: i128, largest_file: i128, indexes: i128, total: i128 }
+
+fn stored_by_zarr(text: Str) -> Stored {
+  metadata = json.parse(text)
+  array = metadata.at("shape").decode<List<Int>>()
+  file = metadata.at("chunk_grid").at("configuration").at("chunk_shape").decode<List<Int>>()
+  var chunk = file, codecs = metadata.at("codecs"), index = i128(0)
+  if codecs.item(0).at("name").text() == "sharding_indexed" {
+    expect not codecs.item(1).has_value()
+    shard = metadata.at("codecs").item(0).at("configuration")
+    chunk = shard.at("chunk_shape").decode<List<Int>>()
+    for i, side in file { expect side % chunk[i] == 0 }
+    codecs = shard.at("codecs")
+
+    // The index has two 64-bit numbers for each chunk that the shard has room for.
+    index = encoded_size(shard.at("index_codecs"), pieces(file, chunk) * 2 * 8)
+  }
+
+  (chunks, files) = (pieces(array, chunk), pieces(array, file))
+  chunk_bytes = encoded_size(codecs, pieces(chunk, [1, 1, 1, 1]) * (bits(metadata) / 8))
+  Stored {
+    chunks,
+    files,
+    largest_file: pieces(file, chunk) * chunk_bytes + index,
+    indexes: files * index,
+    total: chunks * chunk_bytes + files * index,
+  }
+}
+
+fn pieces(whole: [Int], piece: [Int]) -> i128 {
+  var count = i128(1)
+  for i, side in whole { count *= side.ceil_div(piece[i]) }
+  count
+}
+
+fn encoded_size(codecs: json.Node, bytes: i128) -> i128 {
+  match codecs.list(codec => codec.at("name").text()).join(" ") {
+    "bytes" => bytes
+    "bytes crc32c" => bytes + 4
+    else => panic("the model knows these codecs")
+  }
+}
+
+fn bits(metadata: json.Doc) -> Int {
+  digits = metadata.at("data_type").text().replace("float", "").replace("int", "")
+  digits.to_int() else panic("a data type ends with its bits")
+}
+
+fn expect_zarr_to_agree(take plan: Plan) {
+  // Zarr always pads, and the page warns of that where chunks are to be stored short.
+  plan.brief.edges = :padded
+  (stored, text) = (stored_by_zarr(zarr_metadata(plan.layout())), specification(plan))
+  expect figures(text, "Count") == [stored.chunks, stored.files].map(count => "{count}")
+  expect figures(text, "Largest") == ["{stored.largest_file}"]
+  expect figures(text, "Indexes") == ["{stored.indexes}"]
+  expect figures(text, "Total stored") == ["{stored.total}"]
+}
+
+// The digits of the first number in each row that has this label.
+fn figures(text: Str, label: Str) -> List<Text> {
+  text.lines()
+    .filter_map(line => (try line.strip_prefix("  {label}  ")).trim().cut(' ').0.replace(",", ""))
+}
+
+test "Zarr would store what the specification counts, for any plan" (plan: Plan) {
+  expect_zarr_to_agree(plan)
+}
+
+test "Zarr would store what the specification counts, for each sample" {
+  for sample in Sample.all {
+    for precision in Precision.all {
+      var plan = Plan.starting_from(sample)
+      plan.brief.precision = precision
+      expect_zarr_to_agree(plan)
+      expect_zarr_to_agree(Plan { ..plan, per_file: shape(1, 1, 1, 1) })
+    }
+  }
+}
+
+test "packed numbers span 170 K to 340 K in the specification's steps, and a gap is none of them" {
+  var plan = Plan.starting_from(:classroom)
+  plan.brief.precision = each(:int16, :int8)
+  metadata = json.parse(zarr_metadata(plan.layout()))
+  scale = metadata.at("attributes").at("scale_factor").float()
+  offset = metadata.at("attributes").at("add_offset").float()
+  (fill, half) = (F64(metadata.at("fill_value").int()), F64(1 << (bits(metadata) - 1)))
+  (coldest, hottest) = (((170.0 - offset) / scale).round(), ((340.0 - offset) / scale).round())
+  for code in [coldest, hottest, fill] { expect -half <= code < half }
+  expect fill < coldest or fill > hottest
+  expect specification(plan).contains("{bits(metadata)}-bit packed, in steps of {scale} °C\n")
+}
+
+test "floats aren't scaled, and a gap is not a number" {
+  var plan = Plan.starting_from(:classroom)
+  plan.brief.precision = each(:float64, :float32)
+  metadata = json.parse(zarr_metadata(plan.layout()))
+  expect metadata.at("fill_value").text() == "NaN"
+  expect json.normalize(metadata.at("attributes").json()) == `{"units":"K"}`
+  expect specification(plan).contains("{bits(metadata)}-bit float")
 }
