@@ -2,11 +2,9 @@
 import ../rules/axes { Axis, Request }
 import ../rules/cut { Cut }
 import ../rules/layout { Layout }
-import ../rules/span { Run, Span }
+import ../rules/span { Run }
 import ./camera { Plane }
-
-// More lines than this along an axis would blur into a solid color.
-const most_lines = 40
+import ./lit { Region, asked_regions, fetched_regions, most_lines, whole_axis, whole_region }
 
 // One day of a century would be far thinner than a pixel.
 const least_thickness = 0.01
@@ -27,19 +25,10 @@ pub fn Block.sides(self, plane: Plane) -> (Stretch, Stretch, Stretch) {
   }
 }
 
-pub fn asked_cells(cut: Cut, span: Span) -> List<Run> { span.blocks(cut.size, 1).list() }
-
-pub fn fetched_cells(cut: Cut, span: Span) -> List<Run> {
-  chunks = span.blocks(cut.size, cut.chunk).list()
-  chunks.map(run => Run { from: run.from * cut.chunk, to: min(run.to * cut.chunk, cut.size) })
-}
-
 // How many chunks lie between one drawn line and the next, when `window` is in view.
 pub fn chunks_per_line(cut: Cut, window: Run) -> Int {
   window.size().ceil_div(cut.chunk * most_lines)
 }
-
-pub fn whole_axis(cut: Cut) -> Run { Run { from: 0, to: cut.size } }
 
 // Places some cells within the part of the axis that is in view.
 pub fn stretch(cut: Cut, cells: Run, window: Run) -> Stretch {
@@ -71,37 +60,20 @@ pub data Scene { archive: Block, fetched: List<Block>, asked: List<Block> }
 // A cube has room for three of the four axes, so `upright` is either time or height.
 pub fn scene_for(layout: Layout, request: Request, upright: Axis) -> Scene {
   Scene {
-    archive: blocks_of(layout, upright, axis => [whole_axis(layout.cuts.at(axis))])[0],
-    fetched: blocks_of(
-      layout,
-      upright,
-      axis => fetched_cells(layout.cuts.at(axis), request.at(axis)),
-    ),
-    asked: blocks_of(layout, upright, axis => asked_cells(layout.cuts.at(axis), request.at(axis))),
+    archive: block_for(layout, upright, whole_region(layout, upright)),
+    fetched: fetched_regions(layout, request, upright)
+      .map(region => block_for(layout, upright, region)),
+    asked: asked_regions(layout, request, upright)
+      .map(region => block_for(layout, upright, region)),
   }
 }
 
-// Only longitude wraps, so there is one block, or one on each side of the seam from west to east.
-fn blocks_of(layout: Layout, upright: Axis, cells_along: fn(Axis) -> List<Run>) -> List<Block> {
-  south = stretches(layout.cuts.latitude, cells_along(:latitude))[0]
-  up = stretches(layout.cuts.at(upright), cells_along(upright))[0]
-  stretches(layout.cuts.longitude, cells_along(:longitude)).map(east => Block { east, south, up })
-}
-
-fn stretches(cut: Cut, runs: [Run]) -> List<Stretch> {
-  runs.map(cells => stretch(cut, cells, whole_axis(cut)))
-}
-
-// The part of an axis that shows what is fetched, with a few chunks on each side.
-pub fn close_up(cut: Cut, span: Span) -> Run {
-  chunks = span.blocks(cut.size, cut.chunk).main
-  if span.start + span.length > cut.size or cut.chunk_count() <= most_lines {
-    return whole_axis(cut)
-  }
-
-  margin = max(chunks.size() / 2, 4)
-  Run {
-    from: max(chunks.from - margin, 0) * cut.chunk,
-    to: min((chunks.to + margin) * cut.chunk, cut.size),
+fn block_for(layout: Layout, upright: Axis, region: Region) -> Block {
+  Block {
+    east: on_whole_axis(layout.cuts.longitude, region.east),
+    south: on_whole_axis(layout.cuts.latitude, region.south),
+    up: on_whole_axis(layout.cuts.at(upright), region.up),
   }
 }
+
+fn on_whole_axis(cut: Cut, cells: Run) -> Stretch { stretch(cut, cells, whole_axis(cut)) }

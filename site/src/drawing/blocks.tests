@@ -1,4 +1,6 @@
 import ../rules/plan { Plan }
+import ../rules/span { Span }
+import ./lit { close_up, fetched_cells }
 
 const ten_by_four = Cut { size: 10, chunk: 4, per_file: 2 }
 

@@ -1,5 +1,6 @@
 // Where one reader's bytes go, in all and along each axis.
-import ../drawing/blocks { asked_cells, chunks_per_line, close_up, fetched_cells, stretch }
+import ../drawing/blocks { chunks_per_line, stretch }
+import ../drawing/lit { asked_cells, close_up, fetched_cells }
 import ../editor
 import ../measures
 import ../rules/axes { Axis }

@@ -1,8 +1,9 @@
 // The turning cube, with the chunks that a request touches lit up.
 import icons { Icon }
 import extra/gestures
-import ../drawing/blocks { Block, chunks_per_line, scene_for, whole_axis }
+import ../drawing/blocks { Block, chunks_per_line, scene_for }
 import ../drawing/camera { Camera }
+import ../drawing/lit { whole_axis }
 import ../editor
 import ../measures
 import ../rules/axes { Axis }
