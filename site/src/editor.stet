@@ -48,6 +48,7 @@ pub fn step_back() {
 }
 
 pub fn step_forward() {
+  settle()
   if @history.redo(edit @current) { keep_current() }
 }
 

@@ -78,3 +78,16 @@ test "a damaged link says so, until the plan is changed" {
   tab.visit(tab.address().replace("77", "0"))
   expect tab.is_visible(css("#damaged-link"))
 }
+
+test "redo in the middle of a drag loses no step" {
+  tab = open_still()
+  enter(tab, "Time chunk", "77")
+  tab.click("Undo")
+  tab.point_at("Latitude chunk slider", 90.0, 8.0)
+  tab.pointer_down()
+  tab.point_at("Latitude chunk slider", 2.0, 8.0)
+  tab.press("ctrl+shift+z")
+  tab.pointer_up()
+  while not tab.is_disabled("Undo") { tab.click("Undo") }
+  expect tab.value("Latitude chunk") == "30" and tab.value("Time chunk") == "3,650"
+}
