@@ -1,8 +1,11 @@
-// The layouts that are worth trying. Nothing is proved about these, since suggest.stet checks each.
+// The layouts that are worth trying. They may break the limits, since suggest.stet checks each.
+must not panic
+
 import ./archive { Archive }
 import ./axes { Axis, Shape, shape }
 import ./cut { Edges }
 import ./layout { Layout, Precision, checksum_bytes, index_entry_bytes }
+import ./limits { Limit }
 import ./span { Length }
 
 // A file is filled along one axis after another: first across the map, through time or upward.
@@ -18,7 +21,7 @@ pub fn candidates(
   archive: Archive,
   precision: Precision,
   edges: Edges,
-  file_bytes: Int,
+  file_bytes: Limit,
 ) -> List<Candidate> {
   var found = List<Candidate>()
   for chunk in chunk_shapes(archive) {
@@ -55,17 +58,17 @@ fn chunk_shapes(archive: Archive) -> Set<Shape> {
 }
 
 // These are whole days or even parts of one, so that no day's map straddles an extra chunk.
-fn time_lengths(archive: Archive) -> List<Int> {
+fn time_lengths(archive: Archive) -> List<Length> {
   (steps, size) = (archive.cadence.steps_a_day, archive.size.time)
   days = size.ceil_div(steps)
   parts = ladder(steps).filter(length => steps % length == 0)
-  wholes = ladder(days).map(length => evened(length, days) * steps)
-  (parts + wholes).map(length => min(length, size))
+  wholes = ladder(days).map(length => Length(min(evened(length, days) * steps, size)))
+  parts.map(length => Length(min(length, size))) + wholes
 }
 
 // Returns 1, 2, 3, 4, 6, 9, 13 and so on, each half as much again, and ends with `top`.
-fn ladder(top: Int) -> List<Int> {
-  var rungs = List<Int>(), rung = 1
+fn ladder(top: Length) -> List<Length> {
+  var rungs = List<Length>(), rung = 1
   while rung < top {
     rungs.push(rung)
     rung += max(rung / 2, 1)
@@ -76,10 +79,10 @@ fn ladder(top: Int) -> List<Int> {
 }
 
 // The shortest length that cuts `size` into as few pieces as `length` does, which pads the least.
-fn evened(length: Int, size: Length) -> Length { size.ceil_div(size.ceil_div(length)) }
+fn evened(length: Limit, size: Length) -> Length { size.ceil_div(size.ceil_div(length)) }
 
 // Puts up to `room` chunks in each file.
-fn packed(loose: Layout, order: [Axis], room: Int) -> Shape {
+fn packed(loose: Layout, order: [Axis], room: Limit) -> Shape {
   var per_file = shape(1, 1, 1, 1), left = room
   for axis in order {
     count = evened(left, loose.cuts.at(axis).chunk_count())

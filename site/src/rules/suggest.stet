@@ -36,10 +36,22 @@ fn Brief.seconds(self, layout: Layout, reader: Reader) -> F64 {
 
 // Returns layouts in order from the best for maps to the best for time series.
 pub fn suggest(brief: Brief) -> List<Rated> {
+  claim never panics
   claim every suggestion in result { brief.limits.are_kept_by(suggestion.layout) }
 
   // The limits are never met by leaving out data or by rounding it more coarsely.
   claim every suggestion in result { brief.is_stored_by(suggestion.layout) }
+
+  // It comes back with nothing only if every shape that it tried breaks a limit.
+  claim if result.is_empty() {
+    every tried in candidates(
+      brief.archive, brief.precision, brief.edges, brief.limits.file_bytes,
+    ) {
+      not brief.limits.allow(
+        Layout.fitted(brief.archive.size, tried.chunk, tried.per_file, brief.precision, brief.edges)
+      )
+    }
+  }
 
   Brief { archive, precision, edges, limits, .. } = brief
   var allowed = List<Rated>()
@@ -56,6 +68,8 @@ fn frontier(take all: List<Rated>) -> List<Rated> {
   claim every kept in result {
     any rated in old all { identical(rated, kept) }
   }
+
+  claim result.is_empty() == (old all).is_empty()
 
   all.sort_by(rated => (rated.map_seconds, rated.town_seconds))
   var best = List<Rated>(), step_start = 0.0
