@@ -39,6 +39,27 @@ test "the specification says which limit is broken" {
   plan.brief.limits.files = 15
   expect specification(plan).contains("15, within the limit of 15\n")
   expect specification(plan).contains("OVER the limit of 6,915 B\n")
+  plan.brief.limits.file_bytes = 6916
+  plan.brief.limits.files = 14
+  expect specification(plan).contains("15, OVER the limit of 14\n")
+  expect specification(plan).contains("within the limit of 6,916 B\n")
+}
+
+test "a reader over the seam, of chunks that are stored short, matches a count by hand" {
+  var plan = Plan.starting_from(:classroom)
+  plan.brief.edges = :trimmed
+  sections = specification(plan).split_text("\n\n").list()
+  expect sections[2].contains("108, stored short\n")
+
+  // It wants 30 × 3 × 6 values. Its 5 × 2 × 2 chunks hold 30 × 8 × 8.
+  expect sections[6] == """
+    A Pacific decade
+      Covers            days 1 to 30; level 1; 30°N to 30°S; 140°E to 100°W, over the seam
+      Touches           20 chunks in 5 files
+      Asks for          2,160 bytes (2.16 kB)
+      Fetches           7,680 bytes (7.68 kB)
+      Wastes            5,520 bytes (5.52 kB), 71.9%
+    """
 }
 
 test "Zarr's grid is of files, and its shards hold the chunks" (precision: Precision) {

@@ -36,3 +36,10 @@ expect read_bytes(each("5", "GB", "1.5 B", "5 GiB", "1,5 GB", "1.x GB", "10 EB",
 expect exact_bytes(1_500_000_000) == "1,500 MB"
 
 test "an exact size reads back" (count: Size) { expect read_bytes(exact_bytes(count)) == count }
+
+test "an exact number has every digit, in groups of three" (high: Size, low: Size) {
+  number = i128(high) * 1_000_000_000_000_000_000 + low
+  groups = exact(number).split(',').list()
+  expect groups.join("") == "{number}"
+  expect 1 <= groups[0].size <= 3 and groups[1..].all(group => group.size == 3)
+}

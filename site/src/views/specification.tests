@@ -1,5 +1,5 @@
 import test_tabs { css, role }
-import ../helpers { open_still }
+import ../helpers { enter, open_still }
 
 with test_tabs
 
@@ -24,6 +24,8 @@ test "the download is the document that shows, with petabytes to the byte" {
   // That is 3,653 × 137 × 36 × 72 chunks of 240 MB, and an index of 196 bytes for each twelve.
   expect files[0].text().contains("Total stored      311,326,800,067,516,896 bytes (311 PB)")
   expect files[1].text().contains(`"shape": [876600, 137, 18000, 36000]`)
+  expect files[1].text().contains(`"chunk_shape": [240, 1, 1500, 2000]`)
+  expect files[1].text().contains(`"chunk_shape": [240, 1, 500, 500]`)
 }
 
 test "the Zarr metadata warns that Zarr can't store chunks short" {
@@ -32,4 +34,8 @@ test "the Zarr metadata warns that Zarr can't store chunks short" {
   expect tab.count(css(".paper .alert")) == 0
   tab.type("Partial chunks", "Stored short")
   expect tab.count(css(".paper .alert")) == 1
+
+  // This divides the century evenly, so no chunk is partial.
+  enter(tab, "Time chunk", "1,461")
+  expect tab.count(css(".paper .alert")) == 0
 }
