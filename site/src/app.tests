@@ -64,6 +64,15 @@ test "an archive can be made smaller than its chunk, and then swapped for a samp
   expect tab.texts(css("#data-size")) == ["311 PB"]
 }
 
+test "a chunk grows back with its archive" {
+  tab = open_still()
+  tab.click("Change its dimensions")
+  enter(tab, "Latitude size", "7")
+  expect tab.value("Latitude chunk") == "7" and tab.value("Latitude chunks in a file") == "1"
+  enter(tab, "Latitude size", "180")
+  expect tab.value("Latitude chunk") == "30" and tab.value("Latitude chunks in a file") == "3"
+}
+
 test "the page fits a phone, even with petabytes and a request of one's own" {
   tab = open_still()
   tab.resize(360, 740)

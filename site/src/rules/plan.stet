@@ -68,7 +68,11 @@ pub fn Plan.request(self, reader: Reader) -> Request {
 }
 
 // The curator's own request as she gave it, before it's fitted.
-fn Plan.wish(self) -> Request { @own_request else Reader.own.request(@brief.archive) }
+fn Plan.wish(self) -> Request {
+  claim if @own_request is some(own) { result == own } else { result == @request(:own) }
+
+  @own_request else Reader.own.request(@brief.archive)
+}
 
 pub fn Plan.move_request(edit self, axis: Axis, start: Position) {
   claim @changes_just(old self, axis, Span { start, length: (old @wish()).at(axis).length })

@@ -26,6 +26,16 @@ test "a chunk that is one day's map wastes nothing, and its ruler closes in on t
   expect tab.texts(css(".breakdown dd")) == ["259 kB", "259 kB", "0 B (0%)", "1 chunk in 1 file"]
   expect tab.is_visible("close-up")
   expect tab.attribute(css(".ruler-time .ruler-fetched rect"), "x") == "{4.0 / 9.0}"
+  expect tab.attribute(css(".ruler-time .ruler-asked rect"), "x") == "{4.0 / 9.0}"
+}
+
+test "a ruler counts a partial chunk's padding only if that's stored" {
+  tab = open_still()
+  enter(tab, "Longitude chunk", "144")
+  expect tab.attribute(css(".ruler-longitude path"), "d") == "M0.4 0V1M0.8 0V1"
+  expect tab.texts(css(".reach"))[3] == "Uses 360 of 432 cells in 3 chunks"
+  tab.type("Partial chunks", "Stored short")
+  expect tab.texts(css(".reach"))[3] == "Uses 360 of 360 cells in 3 chunks"
 }
 
 test "a ruler draws what is asked for inside what is fetched" {

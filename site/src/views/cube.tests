@@ -93,3 +93,19 @@ test "a balloon's column stands on the floor and reaches the top of the cube" {
   rise = screen_y(tab, ".walls .face-map") - screen_y(tab, ".fetched .face-map")
   expect rise.round() == 176.0
 }
+
+// How far the fetched block's near side is behind the cube's, as a share of the cube.
+fn depth(tab: BrowserTab) -> F64 {
+  (near, far) = (screen_y(tab, ".glass .face-side"), screen_y(tab, ".walls .face-side"))
+  (screen_y(tab, ".fetched .face-side") - near) / (far - near)
+}
+
+test "a town's block and its outline are in the same place from the east and from the west" {
+  tab = open_still()
+  tab.click(css(".reader-name", text: "One town's century"))
+  outline = ["x", "y", "width"].filter_map(name => tab.attribute(css(".footprint"), name))
+  expect outline == ["0.5", "0.5", "0.125"]
+  expect depth(tab).is_near(0.375, 1e-9)
+  for _ in 0..7 { tab.press_in(css("#cube"), "right") }
+  expect depth(tab).is_near(0.5, 1e-9)
+}
