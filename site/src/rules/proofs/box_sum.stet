@@ -68,20 +68,6 @@ pub proof fn box_count_factors(
     1,
     0,
   )
-  prove every axis: Axis {
-    range_list(0, sides.at(axis)).count(i => passes(axis, i))
-      == range_list(0, sides.at(axis)).sum(i => if passes(axis, i) { 1 } else { 0 })
-  } by {
-    count_is_sum(sides.at(axis), i => passes(axis, i))
-  }
-}
-
-proof fn count_is_sum(count: Position, passes: fn(Int) -> Bool) {
-  claim range_list(0, count).count(passes)
-    == range_list(0, count).sum(i => if passes(i) { 1 } else { 0 })
-  decreases count
-
-  if count > 0 { count_is_sum(count - 1, passes) }
 }
 
 proof fn plane_sum_factors(
