@@ -24,29 +24,57 @@ and `editor.stet` the state.
 
 ## The rules, and what's proved
 
-**Chunk and byte counts are exact, including partial chunks.** They're 128-bit integers, and it's
-proved that they can't overflow with up to 100 million cells on each axis. It's proved that an axis
-has just enough chunks and files for its cells. The bytes of chunks that are stored, and of those
-that are fetched, are proved to be what you get by adding up each axis chunk by chunk and
-multiplying the four. The size of a file's index, and adding that to the total, are only tested.
-Tests also compare the totals with a model that visits every cell of small archives. Headlines are
-rounded, and the specification has every digit.
+**Chunk and byte counts are exact, including partial chunks.** They're 128-bit integers. With up to
+100 million cells on each axis, it's proved that:
 
-**A request that crosses the seam never counts a chunk twice.** It's proved that the count along
-each axis is the number of different chunks that hold a cell that was asked for, even if the request
-comes round into the chunk where it began. The same is proved for files.
+- they can't overflow, and an axis has just enough chunks and files for its cells;
+- the chunk and the chunks in a file are the ones that you chose, or else the most that fit;
+- the total stored is the sum of every file's size, with its padding and its index;
+- the bytes fetched are the sum of every chunk that holds a cell that was asked for, and the bytes
+  wasted are those, less the cells that were asked for.
+
+Tests also compare the counts with a model that visits every cell of small archives. Headlines are
+rounded, and the specification has every digit. Writing them out is only tested.
+
+**A request that crosses the seam never counts a chunk twice.** It's proved that the count is the
+number of different chunks that hold a cell that was asked for, even if the request comes round into
+the chunk where it began. The same is proved for files.
+
+**Each reader asks for what its name says.** It's proved that a time step is as long as its label
+says, that the map is the whole surface for one day, and that the town is one cell for the last 100
+years, as far as the record runs. It's also proved that the Pacific crosses the seam, that the
+balloon has every level, and that only longitude wraps. Your own request is proved to be left alone
+if it fits, and changing one of its fields to keep the others as you gave them. Which day the map
+shows, where the places are and how long the other readers' records run are only tested.
+
+**The cube and the bars light just the chunks that are counted.** It's proved that the cells chosen
+for lighting are those of the counted chunks, each once, and likewise for the cells that were asked
+for. A bar's close-up is proved to leave none out. The proof stops at whole cells. Placing them on
+the screen is only tested, by reading the page back for every span of longitude on a small grid. A
+sliver is thickened, so it can overlap what's beside it.
 
 **A suggested shape keeps to the limits on file count and size.** The search checks each candidate
 on every call, and drops those that fail. It's proved that this check passes just the layouts that
 have few enough files and no file that's too large, with its padding and index. It's also proved
 that nothing else is suggested, that a suggestion keeps the archive's size and precision, and that
-putting one to use doesn't alter it. That the search finds shapes, and good ones, is only tested.
-It doesn't try every shape, so under very tight limits it can miss one. It then says that none was
-found, and not that none exists.
+putting one to use doesn't alter it. The search is proved never to panic, and to suggest something
+if any candidate passes. That its candidates are good ones, or that it has any, is only tested.
 
-Everything else is only tested: which cells the typical readers ask for, the estimated waits, how
-numbers are written and read, the drawings, the documents, links and undo. The `zarr.json` is read
-back as JSON, and hasn't been tried with a Zarr library.
+**"No shape can fit" means that none exists.** The page says so when the temperatures alone take
+more than the limits hold. It's proved that no choice of chunks, files or edges then keeps to the
+limits. The search doesn't try every shape, so under very tight limits it can miss one. The page
+then says "No shape was found", which leaves open whether there is one.
+
+**`zarr.json` agrees with the specification.** It's proved that each packed precision can hold every
+temperature from 170 K to 340 K, taken in thousandths, to within half a step, and that none of them
+is stored as the fill value. The text is only tested: a model of Zarr works out the files and their
+sizes from it alone, and has to match the specification, for the samples and for generated plans.
+That also checks the bytes in each precision, which the proofs take as given. Zarr can't store a
+chunk short, and the page warns of that. The file hasn't been tried with a Zarr library.
+
+No proof covers a view, so it's only tested that each control changes the right choice, and that
+each panel shows the right figure or message. So are the estimated waits, how numbers are read, the
+rest of the drawings, links and undo. What you type, and the plan in a link, are checked at run time.
 
 ## What it assumes
 
