@@ -35,11 +35,14 @@ pub proof fn files_add_up(cut: Cut, edges: Edges) {
 proof fn files_up_to(cut: Cut, edges: Edges, count: Int) {
   require 0 <= count <= cut.file_count()
   claim range_list(0, count).sum(file => cut.cells_in_file(edges, file))
-    == range_list(0, min(count * cut.per_file, cut.chunk_count()))
-      .sum(index => cut.stored_length(edges, index))
+    == cells_before(cut, edges, min(count * cut.per_file, cut.size.ceil_div(cut.chunk)))
   decreases count
 
-  if count > 0 { files_up_to(cut, edges, count - 1) }
+  if count > 0 {
+    files_up_to(cut, edges, count - 1)
+    lengths_add_up(cut, edges, (count - 1) * cut.per_file)
+    lengths_add_up(cut, edges, min(count * cut.per_file, cut.size.ceil_div(cut.chunk)))
+  }
 }
 
 proof fn runs_count_blocks(span: Span, size: Length, step: Int, runs: Runs) {
