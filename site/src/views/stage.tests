@@ -86,3 +86,14 @@ test "the cube and the bars light what a walk meets, for every span of longitude
     }
   }
 }
+
+test "the town's cell holds Nairobi, and the balloon's holds Lindenberg" with test_tabs {
+  // Nairobi is at 1.29°S 36.82°E, and Lindenberg is at 52.21°N 14.12°E.
+  (reader, cell) = each(
+    ("One town's century", "1°S to 2°S, 36°E to 37°E"),
+    ("A balloon's year", "53°N to 52°N, 14°E to 15°E"),
+  )
+  tab = open_still()
+  tab.click(css(".reader-name", text: reader))
+  expect tab.texts(css(".place"))[2..].join(", ") == cell
+}
