@@ -1,6 +1,6 @@
 // The people who read the archive, and the cells that each one asks for.
 import ./archive { Archive }
-import ./axes { PerAxis, Request }
+import ./axes { PerAxis, Request, Shape }
 import ./cost { fitted_request, lies_in }
 import ./span { Length, Span }
 
@@ -18,6 +18,21 @@ pub table description(reader: Reader) -> Str {
   :pacific => "The tropics from 140°E over the seam to 100°W, for up to ten years."
   :balloon => "Every level above Lindenberg, Germany, for up to a year."
   :own     => "Any box that you like. Longitude carries on round the seam."
+}
+
+// A place on the globe, in hundredths of a degree.
+data Place { north: Int, east: Int }
+
+const nairobi = Place { north: -129, east: 3682 }
+const lindenberg = Place { north: 5221, east: 1412 }
+
+// Whether a request is for just one cell of the map, and the place lies between that cell's edges.
+spec fn is_cell_of(place: Place, request: Request, size: Shape) -> Bool {
+  (row, column) = (request.latitude.start, request.longitude.start)
+  request.latitude.length == 1
+    and request.longitude.length == 1
+    and row * 18_000 <= (9000 - place.north) * size.latitude < (row + 1) * 18_000
+    and column * 36_000 <= (18_000 + place.east) * size.longitude < (column + 1) * 36_000
 }
 
 pub fn Reader.request(self, archive: Archive) -> Request {
@@ -42,6 +57,10 @@ pub fn Reader.request(self, archive: Archive) -> Request {
       and result.time.length == min((100 * 365 + 25) * steps, size.time)
       and result.time.start + result.time.length == size.time
   }
+
+  // However fine the grid, a reader that is named for a place gets the cell that holds it.
+  claim if self is :town { is_cell_of(nairobi, result, size) }
+  claim if self is :balloon { is_cell_of(lindenberg, result, size) }
 
   // However coarse the grid, the Pacific has the cells on both sides of the seam.
   claim if self is :pacific {
