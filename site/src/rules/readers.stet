@@ -71,10 +71,10 @@ pub fn Reader.request(self, archive: Archive) -> Request {
   fitted_request(
     match self {
       :map => surface(archive, middle_days(archive, 1), (90, -90), (-180, 180))
-      :town => point(archive, last_days(archive, 36_525), -1, 37)
+      :town => point(archive, last_days(archive, 36_525), nairobi)
       :pacific => surface(archive, middle_days(archive, 3653), (30, -30), (140, 260))
       :balloon => PerAxis {
-        ..point(archive, middle_days(archive, 365), 52, 14),
+        ..point(archive, middle_days(archive, 365), lindenberg),
         height: Span { start: 0, length: archive.size.height },
       }
       // Until it's changed, the curator's own request is thirty years of Europe.
@@ -105,12 +105,17 @@ fn surface(archive: Archive, time: Span, latitudes: (Int, Int), longitudes: (Int
   }
 }
 
-fn point(archive: Archive, time: Span, latitude: Int, longitude: Int) -> Request {
-  surface(archive, time, (latitude, latitude), (longitude, longitude))
+fn point(archive: Archive, time: Span, place: Place) -> Request {
+  PerAxis {
+    time,
+    height: Span { start: 0, length: 1 },
+    latitude: Span { start: (9000 - place.north) * archive.size.latitude / 18_000, length: 1 },
+    longitude: Span { start: (18_000 + place.east) * archive.size.longitude / 36_000, length: 1 },
+  }
 }
 
 // The cells that cover `from` to `to` degrees of an axis that is `whole` degrees long.
 fn covering(from: Int, to: Int, whole: Int, size: Length) -> Span {
   start = from * size / whole
-  Span { start, length: max((to * size).ceil_div(whole) - start, 1) }
+  Span { start, length: (to * size).ceil_div(whole) - start }
 }

@@ -10,11 +10,11 @@ fn spans(reader: Reader, sample: Sample) -> Text {
 
 expect spans(:map, :century) == "18262+1 0+1 0+180 0+360"
 expect spans(:map, :reanalysis) == "438288+24 0+1 0+720 0+1440"
-expect spans(:town, :century) == "0+36525 0+1 91+1 217+1"
-expect spans(:town, :reanalysis) == "0+876600 0+1 364+1 868+1"
+expect spans(:town, :century) == "0+36525 0+1 91+1 216+1"
+expect spans(:town, :reanalysis) == "0+876600 0+1 365+1 867+1"
 expect spans(:town, :classroom) == "0+30 0+1 4+1 10+1"
 expect spans(:pacific, :century) == "16436+3653 0+1 60+60 320+120"
-expect spans(:balloon, :century) == "18080+365 0+17 38+1 194+1"
+expect spans(:balloon, :century) == "18080+365 0+17 37+1 194+1"
 
 test "a town's century is the end of a longer record" {
   var archive = Sample.century.archive()
