@@ -91,3 +91,31 @@ test "redo in the middle of a drag loses no step" {
   while not tab.is_disabled("Undo") { tab.click("Undo") }
   expect tab.value("Latitude chunk") == "30" and tab.value("Time chunk") == "3,650"
 }
+
+// Slides a finger along a slider until something such as a call interrupts it.
+fn drag_until_interrupted(tab: BrowserTab, slider: Str, x: F64) {
+  tab.finger_down(slider, 90.0, 8.0)
+  tab.finger_move(slider, x, 8.0)
+  tab.cancel_touch()
+}
+
+test "a touch that is interrupted keeps its change through a reload" {
+  tab = open_still()
+  drag_until_interrupted(tab, "Latitude chunk slider", 2.0)
+  expect tab.value("Latitude chunk") == "1"
+  tab.reload()
+  expect tab.value("Latitude chunk") == "1"
+}
+
+// Opens the link that the page copies, in someone else's browser.
+fn share(tab: BrowserTab) -> BrowserTab {
+  tab.click("Copy link")
+  link = tab.copied() else panic("a link was copied")
+  query = link.cut('?').1 else ""
+  open_tab("/?{query}", browser: "friend")
+}
+
+test "a link that is copied from a damaged one isn't damaged" {
+  friend = share(open_still("/?plan=%7B%22brief"))
+  expect not friend.is_visible(css("#damaged-link")) and friend.value("Time chunk") == "3,650"
+}
