@@ -119,3 +119,49 @@ test "a link that is copied from a damaged one isn't damaged" {
   friend = share(open_still("/?plan=%7B%22brief"))
   expect not friend.is_visible(css("#damaged-link")) and friend.value("Time chunk") == "3,650"
 }
+
+type Change = typed | arrow_key | mouse | lifted_touch | interrupted_touch | suggestion | sample
+
+fn make(tab: BrowserTab, change: Change) {
+  slider = "Latitude chunk slider"
+  match change {
+    :typed => enter(tab, "Time chunk", "77")
+    :arrow_key => tab.press_in(slider, "left")
+    :mouse => drag_latitude(tab, [90.0, 2.0])
+    :lifted_touch => {
+      tab.finger_down(slider, 90.0, 8.0)
+      tab.finger_move(slider, 2.0, 8.0)
+      tab.finger_up()
+    }
+    :interrupted_touch => drag_until_interrupted(tab, slider, 2.0)
+    :suggestion => tab.click("Use this shape")
+    :sample => tab.type("Archive", "A month, small enough to count")
+  }
+}
+
+fn document(tab: BrowserTab) -> List<Text> { tab.texts(css(".paper")) }
+
+test "however a change is made, the address has it and Undo takes it back" {
+  set_time_limit(120s)
+  tab = open_still()
+  before = document(tab)
+  make(tab, each(Change.all))
+  expect document(tab) != before
+  expect document(open_tab(tab.address(), browser: "friend")) == document(tab)
+  tab.click("Undo")
+  expect document(tab) == before
+}
+
+test "a copied link opens what the page shows, whatever the address has" {
+  set_time_limit(120s)
+  tab = open_still(each("/", "/?plan=damaged"))
+  if each(false, true) {
+    // Going back over a fragment brings back an earlier address, and doesn't load the page again.
+    tab.visit("{tab.address()}#specification")
+    make(tab, :typed)
+    tab.back()
+  }
+
+  friend = share(tab)
+  expect document(friend) == document(tab) and not friend.is_visible(css("#damaged-link"))
+}
