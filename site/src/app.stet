@@ -34,8 +34,14 @@ view Page() {
         "This link's layout can't be read, so here is the sample."
       </p>
     }
-    // Every field's change bubbles up to here. A slider that is let go where it began sends none.
-    <main class="workbench" on.change={editor.settle()} on.pointerup={editor.settle()}>
+    // Every field's change bubbles up to here. A slider sends none if it's let go where it began,
+    // or if the touch is interrupted.
+    <main
+      class="workbench"
+      on.change={editor.settle()}
+      on.pointerup={editor.settle()}
+      on.pointercancel={editor.settle()}
+    >
       <div class="results">
         <Stage/>
         <Totals/>

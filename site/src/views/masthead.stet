@@ -1,13 +1,13 @@
 // The page's title, and the buttons that act on the whole plan.
-import browser
 import icons { Icon }
 import widgets/toasts
 import ../editor
+import ../link
 
 action copy_link() {
   skip if running
 
-  if await Clipboard.write(window.location.href) {
+  if await Clipboard.write(link.full_address(editor.current)) {
     toasts.show("Copied a link to this layout.", kind: :success)
   } else {
     toasts.show("This browser wouldn't copy it. The link is in the address bar.", kind: :warning)
