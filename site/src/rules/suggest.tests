@@ -40,6 +40,12 @@ test "limits that fit to the byte are met, and a byte less is not" {
   expect fairest([]) is none
 }
 
+test "a map that fits in six files isn't refused seven" {
+  var brief = brief_for(:century, 7, 1750)
+  brief.archive.size = shape(1, 1, 18, 136)
+  expect suggest(brief).size > 0
+}
+
 test "hundreds of petabytes are packed into few enough files" {
   found = suggest(brief_for(:kilometer, 100_000, 5_000_000_000_000))
   expect found.size > 10

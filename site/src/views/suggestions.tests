@@ -51,7 +51,7 @@ test "limits that are too tight get the reason, and no shape" {
   expect tab.count(css("#offer")) == 1
 }
 
-test "limits that a shape fits to the byte aren't called impossible, though the search misses it" {
+test "limits that a shape fits to the byte get that shape, and a byte less is impossible" {
   tab = open_still()
   tab.type("Archive", "A month, small enough to count")
 
@@ -63,7 +63,7 @@ test "limits that a shape fits to the byte aren't called impossible, though the 
   }
 
   expect tab.count(css(".totals .success")) == 2
-  expect tab.has_text(css("#nothing-fits"), "No shape was found.")
+  expect tab.texts(css("#offer dd")).first() == "15 × 3 × 9 × 18"
   enter(tab, "Largest file allowed", "29,159 B")
   expect tab.has_text(
     css("#nothing-fits"),
