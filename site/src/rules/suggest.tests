@@ -1,5 +1,5 @@
 import ./archive { Sample }
-import ./axes { shape }
+import ./axes { PerAxis, Shape, per_axis, shape }
 
 fn brief_for(sample: Sample, files: Int, file_bytes: Int) -> Brief {
   limits = Limits { files, file_bytes }
@@ -75,6 +75,31 @@ test "there is a suggestion whenever the limits leave four times the room" (
   brief.archive.size = shape(time, height, latitude, longitude)
   brief.limits.files = Int(4 * data_bytes(brief)).ceil_div(file_bytes)
   expect suggest(brief).size > 0
+}
+
+// Cuts each axis into about that many files of one chunk, and allows just what those take.
+fn expect_a_suggestion_for(take brief: Brief, files: PerAxis<Side>) {
+  size = brief.archive.size
+  chunk: Shape = per_axis(axis => size.at(axis).ceil_div(files.at(axis)))
+  known = Layout.fitted(size, chunk, shape(1, 1, 1, 1), brief.precision, brief.edges)
+  brief.limits = Limits { files: Int(known.file_count()), file_bytes: Int(known.chunk_bytes()) }
+  expect brief.limits.allow(known)
+  expect suggest(brief).size > 0
+}
+
+test "there is a suggestion whenever a layout keeps to the limits, with nothing to spare" (
+  size: PerAxis<Side>,
+  files: PerAxis<Side>,
+  precision: Precision,
+  edges: Edges,
+) {
+  var brief = Brief { ..brief_for(:century, 1, 1), precision, edges }
+  brief.archive.size = per_axis(axis => size.at(axis))
+  expect_a_suggestion_for(brief, files)
+}
+
+test "the same goes for each sample" (sample: Sample, files: PerAxis<Side>) {
+  expect_a_suggestion_for(brief_for(sample, 1, 1), files)
 }
 
 test "the largest archive and the widest limits don't overflow" {
