@@ -79,7 +79,7 @@ fn ladder(top: Length) -> List<Length> {
 }
 
 // The shortest length that cuts `size` into as few pieces as `length` does, which pads the least.
-fn evened(length: Limit, size: Length) -> Length { size.ceil_div(size.ceil_div(length)) }
+pub fn evened(length: Limit, size: Length) -> Length { size.ceil_div(size.ceil_div(length)) }
 
 // Puts up to `room` chunks in each file.
 fn packed(loose: Layout, order: [Axis], room: Limit) -> Shape {

@@ -1,5 +1,6 @@
 // Finds the best trade-offs between map readers and time series readers that keep to the limits.
 import ./archive { Archive }
+import ./axes { shape }
 import ./candidates { candidates }
 import ./connection { Connection }
 import ./cost { cost_of }
@@ -7,6 +8,7 @@ import ./cut { Edges }
 import ./layout { Layout, Precision }
 import ./limits { Limits }
 import ./readers { Reader }
+import ./tight_fit { tight_fit }
 
 // A step along the trade-off has to change each reader's wait by this factor to be worth showing.
 const least_step = 1.08
@@ -42,7 +44,7 @@ pub fn suggest(brief: Brief) -> List<Rated> {
   // The limits are never met by leaving out data or by rounding it more coarsely.
   claim every suggestion in result { brief.is_stored_by(suggestion.layout) }
 
-  // It comes back with nothing only if every shape that it tried breaks a limit.
+  // It comes back with nothing only if every one of the usual candidates breaks a limit.
   claim if result.is_empty() {
     every tried in candidates(
       brief.archive, brief.precision, brief.edges, brief.limits.file_bytes,
@@ -57,6 +59,11 @@ pub fn suggest(brief: Brief) -> List<Rated> {
   var allowed = List<Rated>()
   for candidate in candidates(archive, precision, edges, limits.file_bytes) {
     layout = Layout.fitted(archive.size, candidate.chunk, candidate.per_file, precision, edges)
+    if limits.allow(layout) { allowed.push(brief.rate(layout)) }
+  }
+
+  if allowed.is_empty() and tight_fit(archive.size, precision, limits) is some(chunk) {
+    layout = Layout.fitted(archive.size, chunk, shape(1, 1, 1, 1), precision, edges)
     if limits.allow(layout) { allowed.push(brief.rate(layout)) }
   }
 

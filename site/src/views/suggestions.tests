@@ -1,5 +1,9 @@
+import json
 import test_tabs { BrowserTab, css }
 import ../helpers { enter, open_still }
+import ../rules/axes { shape }
+import ../rules/limits { Limits }
+import ../rules/plan { Plan }
 
 with test_tabs
 
@@ -103,4 +107,12 @@ test "the chart puts the layout in use at its two waits" {
   tab = open_still()
   expect charted_wait(tab, ".map-tick", "x").is_near(10.5, 0.01)
   expect charted_wait(tab, ".town-tick", "y").is_near(2.61, 0.01)
+}
+
+test "a grid too vast to search through gets no shape, and isn't called impossible" {
+  var plan = Plan.starting_from(:century)
+  plan.brief.archive.size = shape(99_999_989, 99_999_989, 99_999_989, 99_999_989)
+  plan.brief.limits = Limits { files: 820_907_039_200_895, file_bytes: 487_265_712_287_752_160 }
+  tab = open_still("/?plan={json.encode(plan)}")
+  expect tab.has_text(css("#nothing-fits"), "No shape was found.")
 }

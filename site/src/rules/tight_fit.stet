@@ -1,0 +1,64 @@
+// The last resort, for limits that none of the usual candidates keeps. Making each file a single
+// chunk adds no file and no byte to the largest, so if any layout fits, one of that kind does.
+must not panic
+
+import ./axes { Shape, shape }
+import ./candidates { evened }
+import ./layout { Precision }
+import ./limits { Limits }
+import ./span { Length }
+
+// This is enough to try every cut of the largest sample, and keeps a vaster grid from hanging the
+// page.
+const most_tries = 3_000_000
+
+type Spare = Int where it >= 0
+
+// What the limits leave for the axes that haven't been cut yet.
+data Room { files: Spare, cells_in_a_file: Spare }
+
+fn Room.after_cutting(self, size: Length, length: Length) -> Room {
+  Room { files: @files / size.ceil_div(length), cells_in_a_file: @cells_in_a_file / length }
+}
+
+fn Room.holds(self, cells: i128) -> Bool { i128(@files) * @cells_in_a_file >= cells }
+
+// Returns a chunk that keeps to the limits, if each has a file to itself.
+pub fn tight_fit(size: Shape, precision: Precision, limits: Limits) -> Shape? {
+  whole = Room { files: limits.files, cells_in_a_file: limits.file_bytes / precision.bytes }
+  (latitudes, longitudes) = (even_lengths(size.latitude), even_lengths(size.longitude))
+  var tries = 0
+
+  // Maps and towns both want one level, so the fewest levels come first.
+  for height in reverse even_lengths(size.height) {
+    for_level = whole.after_cutting(size.height, height)
+    if not for_level.holds(i128(size.time) * size.latitude * size.longitude) { continue }
+    for latitude in latitudes {
+      tries += 1
+      if tries > most_tries { return none }
+      for_row = for_level.after_cutting(size.latitude, latitude)
+      if not for_row.holds(size.time * size.longitude) { continue }
+      tries += longitudes.size
+      for longitude in longitudes {
+        for_cell = for_row.after_cutting(size.longitude, longitude)
+        if not for_cell.holds(size.time) { continue }
+        time = evened(for_cell.cells_in_a_file, size.time)
+        return shape(time, height, latitude, longitude)
+      }
+    }
+  }
+
+  none
+}
+
+// The shortest length for each number of pieces that `size` can be cut into, from the longest down.
+fn even_lengths(size: Length) -> List<Length> {
+  var lengths: List<Length> = [size]
+  while lengths.last() is some(last) and last > 1 { lengths.push(evened(last - 1, size)) }
+  lengths
+}
+
+expect even_lengths(10) == [10, 5, 4, 3, 2, 1]
+
+expect even_lengths(137).size * even_lengths(18_000).size * (even_lengths(36_000).size + 1)
+  <= most_tries
