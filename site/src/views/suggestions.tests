@@ -75,6 +75,15 @@ test "limits that a shape fits to the byte get that shape, and a byte less is im
   )
 }
 
+test "a lone suggestion isn't said to suit both readers" {
+  tab = open_still()
+  enter(tab, "Most files", "162,000")
+  enter(tab, "Largest file allowed", "1 MB")
+  expect tab.texts(css("#offer dd"))[4..] == ["≈ 32.7 min", "≈ 201 ms"]
+  expect tab.texts(css(".choice small"))
+    == ["The search has just one shape to offer. Looser limits may give a better one."]
+}
+
 test "a file size needs its unit" {
   tab = open_still()
   enter(tab, "Largest file allowed", each("5", "0 GB"))
