@@ -85,7 +85,9 @@ view Chooser(fair: Int) {
         />
       </div>
       if @suggestions.size == 1 {
-        <small class="muted">"With these limits, one shape suits both readers."</small>
+        <small class="muted">
+          "The search has just one shape to offer. Looser limits may give a better one."
+        </small>
       }
       <Offer offer={@suggestions[@chosen]}/>
     </div>
