@@ -22,6 +22,26 @@ Chromium. These commands need Node 22.15 or later, and some tests need Chromium.
 In site/src, `rules/` has the counting and the search, `drawing/` the geometry, `views/` the panels,
 and `editor.stet` the state.
 
+## Questions for the owner
+
+Each of these can hurt a curator, and the brief doesn't settle it.
+
+1. **Should the file limit count `zarr.json`?** It counts data files only, so a limit of 81 can get
+   a suggestion of 81, which is 82 with the metadata, before any folders. Keeping one back would
+   suit a hard quota, but would refuse a limit of one file.
+2. **Should `zarr.json` be offered when chunks are stored short?** Zarr pads them. The month's
+   largest file is then 4.73 kB, within a limit of 5 kB, but Zarr would write 6.92 kB. The page
+   warns of padding, and the downloads don't.
+3. **Should packed numbers also get a `_FillValue` attribute?** A gap is marked only by Zarr's
+   `fill_value`. A reader that goes by the CF attributes alone would unpack it as 157 K or 165 K.
+   Try the file with your own readers. Air colder than 170 K, as in the mesosphere, may not pack.
+4. **Is a poor suggestion acceptable when the limits are nearly full?** With the daily century in
+   162,000 files of 1 MB, the one shape on offer takes 33 minutes for a map, though another that
+   fits takes 22 seconds at most. With 5% more files it's 6 seconds. Doing better needs a wider
+   search.
+5. **Should choosing a sample ask first?** It resets the other choices. Undo brings them back, but
+   not after a reload.
+
 ## The rules, and what's proved
 
 **Chunk and byte counts are exact, including partial chunks.** They're 128-bit integers. With up to
@@ -42,10 +62,11 @@ the chunk where it began. The same is proved for files.
 
 **Each reader asks for what its name says.** It's proved that a time step is as long as its label
 says, that the map is the whole surface for one day, and that the town is one cell for the last 100
-years, as far as the record runs. It's also proved that the Pacific crosses the seam, that the
-balloon has every level, and that only longitude wraps. Your own request is proved to be left alone
-if it fits, and changing one of its fields to keep the others as you gave them. Which day the map
-shows, where the places are and how long the other readers' records run are only tested.
+years, as far as the record runs. It's also proved that the town's cell holds Nairobi and the
+balloon's holds Lindenberg, that the balloon has every level, that the Pacific crosses the seam, and
+that only longitude wraps. Your own request is proved to be left alone if it fits, and changing one
+of its fields to keep the others as you gave them. Which day the map shows, the places' coordinates,
+the Pacific's edges and how long the other readers' records run are only tested.
 
 **The cube and the bars light just the chunks that are counted.** It's proved that the cells chosen
 for lighting are those of the counted chunks, each once, and likewise for the cells that were asked
@@ -58,12 +79,16 @@ on every call, and drops those that fail. It's proved that this check passes jus
 have few enough files and no file that's too large, with its padding and index. It's also proved
 that nothing else is suggested, that a suggestion keeps the archive's size and precision, and that
 putting one to use doesn't alter it. The search is proved never to panic, and to suggest something
-if any candidate passes. That its candidates are good ones, or that it has any, is only tested.
+if any of its usual candidates passes. That they're good ones is only tested.
+
+**If a shape fits, one is suggested.** When no usual candidate passes, the search tries every way to
+cut the archive into files of one chunk. That this misses nothing is only tested, on limits that a
+drawn layout just fits. On a grid larger than the 1 km sample's, the search may give up first.
 
 **"No shape can fit" means that none exists.** The page says so when the temperatures alone take
 more than the limits hold. It's proved that no choice of chunks, files or edges then keeps to the
-limits. The search doesn't try every shape, so under very tight limits it can miss one. The page
-then says "No shape was found", which leaves open whether there is one.
+limits. If there's room for the temperatures but the search has nothing, the page says "No shape was
+found", which makes no such promise.
 
 **`zarr.json` agrees with the specification.** It's proved that each packed precision can hold every
 temperature from 170 K to 340 K, taken in thousandths, to within half a step, and that none of them
@@ -80,7 +105,7 @@ rest of the drawings, links and undo. What you type, and the plan in a link, are
 
 The brief leaves these open.
 
-- The size limit is on each file. The count is of data files, so leave room for one of metadata.
+- The size limit is on each file, and the count is of data files.
 - Nothing is compressed, and a kilobyte is 1,000 bytes.
 - A file holds a box of chunks, as a Zarr shard does. If it has room for more than one, it has an
   index of 16 bytes for each, and 4 more.
@@ -90,7 +115,6 @@ The brief leaves these open.
 - The grid covers the globe, with its seam at 180°. Only longitude wraps.
 - Suggestions weigh the map and the town, and not the other readers.
 - A chunk, a file or a request that no longer fits is shortened, and grows back when there's room.
-- Choosing a sample archive resets the other choices, and Undo brings them back.
 - The cube's temperatures and coastlines are sketches. A sliver is drawn thick enough to see. With
   over 40 chunks along an axis a block stands for several, as the caption says.
 
