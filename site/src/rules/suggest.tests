@@ -107,3 +107,42 @@ test "the largest archive and the widest limits don't overflow" {
   brief.archive.size = shape(100_000_000, 100_000_000, 100_000_000, 100_000_000)
   expect suggest(brief).size > 0
 }
+
+fn slower_wait(rated: Rated) -> F64 { max(rated.map_seconds, rated.town_seconds) }
+
+fn fairest_for(brief: Brief) -> Rated {
+  found = suggest(brief)
+  found[fairest(found) else panic("there are suggestions")]
+}
+
+fn is_about_square(layout: Layout) -> Bool {
+  chunk = layout.chunk()
+  chunk.latitude <= 3 * chunk.longitude and chunk.longitude <= 3 * chunk.latitude
+}
+
+test "nearly full limits get a shape within a quarter of one that was typed by hand" {
+  (brief, most_seconds) = each(
+    (brief_for(:century, 162_000, 1_000_000), 3.71),
+    (brief_for(:reanalysis, 28_000, 5_000_000_000), 69.1),
+  )
+  fair = fairest_for(brief)
+  expect slower_wait(fair) <= most_seconds and is_about_square(fair.layout)
+}
+
+test "the same goes for the daily century in its fewest files, and in a few more" {
+  fair = fairest_for(brief_for(:century, each(81..=100), 2_000_000_000))
+  expect slower_wait(fair) <= 3.68 and is_about_square(fair.layout)
+}
+
+test "each sample's own limits get a quick shape, with a square tile and whole days" {
+  (brief, most_seconds) = each(
+    (brief_for(:classroom, 50, 10_000), 0.0402),
+    (brief_for(:century, 1000, 2_000_000_000), 3.09),
+    (brief_for(:reanalysis, 100_000, 5_000_000_000), 69.8),
+    (brief_for(:kilometer, 10_000_000, 100_000_000_000), 1907.0),
+  )
+  fair = fairest_for(brief)
+  expect slower_wait(fair) <= most_seconds
+  expect fair.layout.chunk().time % brief.archive.cadence.steps_a_day == 0
+  expect suggest(brief).all(rated => is_about_square(rated.layout))
+}

@@ -75,6 +75,17 @@ test "limits that a shape fits to the byte get that shape, and a byte less is im
   )
 }
 
+test "the fewest files that hold the century still get a shape that is quick for both readers" {
+  tab = open_still()
+  enter(tab, "Most files", "81")
+  tab.click("Use this shape")
+  expect tab.texts(css(".totals .figure"))[2] == "81" and tab.count(css(".totals .danger")) == 0
+  for wait in tab.texts(css(".reader-wait"))[..2] {
+    expect wait.strip_prefix("≈ ")?.strip_suffix(" s")?.to_float() is some(seconds)
+      and seconds <= 3.68
+  }
+}
+
 test "a lone suggestion isn't said to suit both readers" {
   tab = open_still()
   enter(tab, "Most files", "162,000")
