@@ -1,4 +1,4 @@
-import ./archive { Sample }
+import ./archive { Cadence, Sample }
 import ./axes { PerAxis, Shape, per_axis, shape }
 
 fn brief_for(sample: Sample, files: Int, file_bytes: Int) -> Brief {
@@ -145,4 +145,70 @@ test "each sample's own limits get a quick shape, with a square tile and whole d
   expect slower_wait(fair) <= most_seconds
   expect fair.layout.chunk().time % brief.archive.cadence.steps_a_day == 0
   expect suggest(brief).all(rated => is_about_square(rated.layout))
+}
+
+// Allows just the files that a layout takes, so the fairest shape should be nearly as quick as it.
+fn expect_to_rival(take brief: Brief, known: Layout) {
+  padded = Layout { ..known, edges: :padded }
+  brief.limits = Limits {
+    files: Int(padded.file_count()),
+    file_bytes: Int(padded.largest_file_bytes()),
+  }
+
+  expect slower_wait(fairest_for(brief)) <= 1.25 * slower_wait(brief.rate(known))
+}
+
+fn in_files(brief: Brief, chunk: Shape, files: PerAxis<Side>) -> Layout {
+  size = brief.archive.size
+  per_file: Shape =
+    per_axis(axis => size.at(axis).ceil_div(chunk.at(axis)).ceil_div(files.at(axis)))
+  Layout.fitted(size, chunk, per_file, brief.precision, brief.edges)
+}
+
+// What a patient curator would do: try each square tile, with as many chunks for either reader.
+fn shaped_by_hand(brief: Brief, files: PerAxis<Side>) -> Layout {
+  (size, steps) = (brief.archive.size, brief.archive.cadence.steps_a_day)
+  var tried = List<Layout>()
+  for side in 1..=400 {
+    tiles = size.latitude.ceil_div(side) * size.longitude.ceil_div(side)
+    days = size.time.ceil_div(steps).ceil_div(tiles)
+    tried.push(in_files(brief, shape(days * steps, 1, side, side), files))
+  }
+
+  tried.min_by(layout => slower_wait(brief.rate(layout))) else panic("some were tried")
+}
+
+test "in any files, a sample's fairest shape rivals a curator's best that just fits them" (
+  sample: Sample,
+  files: PerAxis<Side>,
+  precision: Precision,
+  edges: Edges,
+  connection: Connection,
+) {
+  set_time_limit(120s)
+  brief = Brief { ..brief_for(sample, 1, 1), precision, edges, connection }
+  expect_to_rival(brief, shaped_by_hand(brief, files))
+}
+
+test "the same goes for any archive, and for any square chunk" (
+  size: PerAxis<Side>,
+  repeats: Side,
+  cadence: Cadence,
+  days: Side,
+  levels: Side,
+  side: Side,
+  files: PerAxis<Side>,
+  precision: Precision,
+  edges: Edges,
+  connection: Connection,
+) {
+  set_time_limit(120s)
+  var brief = Brief { ..brief_for(:century, 1, 1), precision, edges, connection }
+  brief.archive.cadence = cadence
+  brief.archive.size = shape(size.time * repeats, size.height, size.latitude, size.longitude)
+  expect_to_rival(brief, shaped_by_hand(brief, files))
+  expect_to_rival(
+    brief,
+    in_files(brief, shape(days * cadence.steps_a_day, levels, side, side), files),
+  )
 }
