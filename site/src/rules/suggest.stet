@@ -28,6 +28,9 @@ pub spec fn Brief.is_stored_by(self, layout: Layout) -> Bool {
 
 pub data Rated { layout: Layout, map_seconds: F64, town_seconds: F64 }
 
+fn Rated.slower_seconds(self) -> F64 { max(@map_seconds, @town_seconds) }
+fn Rated.quicker_seconds(self) -> F64 { min(@map_seconds, @town_seconds) }
+
 pub fn Brief.rate(self, layout: Layout) -> Rated {
   Rated { layout, map_seconds: @seconds(layout, :map), town_seconds: @seconds(layout, :town) }
 }
@@ -67,7 +70,22 @@ pub fn suggest(brief: Brief) -> List<Rated> {
     if limits.allow(layout) { allowed.push(brief.rate(layout)) }
   }
 
-  frontier(allowed)
+  trade_offs(allowed)
+}
+
+// Keeps the fairest layout, and on each side of it those that are clearly better for one reader.
+fn trade_offs(all: [Rated]) -> List<Rated> {
+  claim every kept in result {
+    any rated in all { identical(rated, kept) }
+  }
+
+  claim result.is_empty() == all.is_empty()
+
+  // The quicker reader counts a little, so that it isn't held up to save the slower one a moment.
+  fair = all.min_by(rated => rated.slower_seconds() + rated.quicker_seconds() / 50.0) else return []
+  for_maps = all.filter(rated => rated.map_seconds * least_step <= fair.map_seconds)
+  for_towns = all.filter(rated => rated.town_seconds * least_step <= fair.town_seconds)
+  frontier(for_maps) + [fair] + frontier(for_towns)
 }
 
 // Keeps the layouts that no other beats for both readers.
@@ -100,6 +118,6 @@ fn frontier(take all: List<Rated>) -> List<Rated> {
 
 // The position of the suggestion whose slower reader waits the least.
 pub fn fairest(suggestions: [Rated]) -> Int? {
-  waits = suggestions.map(rated => max(rated.map_seconds, rated.town_seconds))
+  waits = suggestions.map(rated => rated.slower_seconds())
   waits.find(try waits.min())
 }

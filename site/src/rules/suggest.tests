@@ -147,6 +147,28 @@ test "each sample's own limits get a quick shape, with a square tile and whole d
   expect suggest(brief).all(rated => is_about_square(rated.layout))
 }
 
+test "thinning out the trade-offs keeps them in order, and keeps the fairest" (
+  waits: List<(Side, Side)>,
+) {
+  layout = Layout.fitted(shape(1, 1, 1, 1), shape(1, 1, 1, 1), shape(1, 1, 1, 1), :int8, :padded)
+  all = waits.map(((map, town)) => Rated {
+    layout,
+    map_seconds: F64(map + 100),
+    town_seconds: F64(town + 100),
+  })
+
+  kept = trade_offs(all)
+  for i in 1..kept.size {
+    expect kept[i].map_seconds > kept[i - 1].map_seconds
+    expect kept[i].town_seconds < kept[i - 1].town_seconds
+  }
+
+  for rated in all {
+    fair = kept[fairest(kept) else panic("one is kept")]
+    expect slower_wait(fair) <= 1.02 * slower_wait(rated)
+  }
+}
+
 // Allows just the files that a layout takes, so the fairest shape should be nearly as quick as it.
 fn expect_to_rival(take brief: Brief, known: Layout) {
   padded = Layout { ..known, edges: :padded }
