@@ -7,6 +7,9 @@ import ./cut { Edges }
 import ./layout { Layout, Precision, checksum_bytes, index_entry_bytes }
 import ./limits { Limit }
 import ./span { Length }
+import ./volume { product, products_multiply }
+
+part proofs/candidates
 
 // A file is filled along one axis after another: first across the map, through time or upward.
 const filling_orders: List<List<Axis>> = [
@@ -23,19 +26,35 @@ pub fn candidates(
   edges: Edges,
   file_bytes: Limit,
 ) -> List<Candidate> {
+  // Room is left for padding, whether or not the chunks are to be stored short.
+  claim every tried in result { tried.padded_file_bytes(archive, precision) <= file_bytes }
+
   var found = List<Candidate>()
   for chunk in chunk_shapes(archive) {
+    invariant every tried in found { tried.padded_file_bytes(archive, precision) <= file_bytes }
+
     loose = Layout.fitted(archive.size, chunk, shape(1, 1, 1, 1), precision, edges)
     if loose.chunk_bytes() > file_bytes { continue }
+    proof padded_file_adds_up(Candidate { chunk, per_file: loose.per_file() }, archive, loose)
+    prove product(axis => loose.per_file().at(axis)) == 1
     found.push(Candidate { chunk, per_file: loose.per_file() })
     room = Int((file_bytes - checksum_bytes) / (loose.chunk_bytes() + index_entry_bytes))
     if room < 2 { continue }
     for order in filling_orders {
-      found.push(Candidate { chunk, per_file: packed(loose, order, room) })
+      invariant every tried in found { tried.padded_file_bytes(archive, precision) <= file_bytes }
+
+      candidate = Candidate { chunk, per_file: packed(loose, order, room) }
+      proof padded_file_adds_up(candidate, archive, loose)
+      prove candidate.padded_file_bytes(archive, precision) <= file_bytes
+      found.push(candidate)
     }
   }
 
   found
+}
+
+spec fn Candidate.padded_file_bytes(self, archive: Archive, precision: Precision) -> Int {
+  Layout.fitted(archive.size, @chunk, @per_file, precision, :padded).largest_file_bytes()
 }
 
 // Maps and towns both want one level, so a chunk has one. Its tile is about square, since a strip
@@ -83,10 +102,18 @@ pub fn evened(length: Limit, size: Length) -> Length { size.ceil_div(size.ceil_d
 
 // Puts up to `room` chunks in each file.
 fn packed(loose: Layout, order: [Axis], room: Limit) -> Shape {
+  claim product(axis => result.at(axis)) <= room
+  claim every axis: Axis { result.at(axis) <= loose.cuts.at(axis).chunk_count() }
+
   var per_file = shape(1, 1, 1, 1), left = room
   for axis in order {
+    invariant product(along => per_file.at(along)) * left <= room and left >= 1
+
     count = evened(left, loose.cuts.at(axis).chunk_count())
+    prove count <= left and count * (left / count) <= left
+    spec before = product(along => per_file.at(along))
     per_file.set(axis, count)
+    prove product(along => per_file.at(along)) <= before * count
     left /= count
   }
 

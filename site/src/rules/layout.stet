@@ -41,6 +41,13 @@ pub fn Layout.fitted(
   Layout { cuts, precision, edges }
 }
 
+// The same chunks and files as Zarr would write them, since it can't store a chunk short.
+pub fn Layout.padded(self) -> Layout {
+  claim result.cuts == @cuts and result.precision == @precision and result.edges is :padded
+
+  Layout { ..self, edges: :padded }
+}
+
 pub fn Layout.size(self) -> Shape {
   claim every axis: Axis { result.at(axis) == @cuts.at(axis).size }
 

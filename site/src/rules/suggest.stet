@@ -1,7 +1,7 @@
 // Finds the best trade-offs between map readers and time series readers that keep to the limits.
 import ./archive { Archive }
 import ./axes { shape }
-import ./candidates { candidates }
+import ./candidates { Candidate, candidates }
 import ./connection { Connection }
 import ./cost { cost_of }
 import ./cut { Edges }
@@ -44,6 +44,9 @@ pub fn suggest(brief: Brief) -> List<Rated> {
   claim never panics
   claim every suggestion in result { brief.limits.are_kept_by(suggestion.layout) }
 
+  // It still keeps to them if its chunks are stored short, and Zarr pads them.
+  claim every suggestion in result { brief.limits.are_kept_by(suggestion.layout.padded()) }
+
   // The limits are never met by leaving out data or by rounding it more coarsely.
   claim every suggestion in result { brief.is_stored_by(suggestion.layout) }
 
@@ -59,18 +62,23 @@ pub fn suggest(brief: Brief) -> List<Rated> {
   }
 
   Brief { archive, precision, edges, limits, .. } = brief
-  var allowed = List<Rated>()
-  for candidate in candidates(archive, precision, edges, limits.file_bytes) {
-    layout = Layout.fitted(archive.size, candidate.chunk, candidate.per_file, precision, edges)
-    if limits.allow(layout) { allowed.push(brief.rate(layout)) }
-  }
-
+  var allowed = brief.checked(candidates(archive, precision, edges, limits.file_bytes))
   if allowed.is_empty() and tight_fit(archive.size, precision, limits) is some(chunk) {
-    layout = Layout.fitted(archive.size, chunk, shape(1, 1, 1, 1), precision, edges)
-    if limits.allow(layout) { allowed.push(brief.rate(layout)) }
+    allowed = brief.checked([Candidate { chunk, per_file: shape(1, 1, 1, 1) }])
   }
 
   trade_offs(allowed)
+}
+
+// Rates the candidates that keep to the limits, both as they are and once they're padded.
+fn Brief.checked(self, tried: [Candidate]) -> List<Rated> {
+  var allowed = List<Rated>()
+  for candidate in tried {
+    layout = Layout.fitted(@archive.size, candidate.chunk, candidate.per_file, @precision, @edges)
+    if @limits.allow(layout) and @limits.allow(layout.padded()) { allowed.push(@rate(layout)) }
+  }
+
+  allowed
 }
 
 // Keeps the fairest layout, and on each side of it those that are clearly better for one reader.

@@ -171,7 +171,7 @@ test "thinning out the trade-offs keeps them in order, and keeps the fairest" (
 
 // Allows just the files that a layout takes, so the fairest shape should be nearly as quick as it.
 fn expect_to_rival(take brief: Brief, known: Layout) {
-  padded = Layout { ..known, edges: :padded }
+  padded = known.padded()
   brief.limits = Limits {
     files: Int(padded.file_count()),
     file_bytes: Int(padded.largest_file_bytes()),
