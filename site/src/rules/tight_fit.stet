@@ -52,7 +52,7 @@ pub fn tight_fit(size: Shape, precision: Precision, limits: Limits) -> Shape? {
 }
 
 // The shortest length for each number of pieces that `size` can be cut into, from the longest down.
-fn even_lengths(size: Length) -> List<Length> {
+pub fn even_lengths(size: Length) -> List<Length> {
   var lengths: List<Length> = [size]
   while lengths.last() is some(last) and last > 1 { lengths.push(evened(last - 1, size)) }
   lengths

@@ -1,0 +1,96 @@
+// The ways to cut each axis that the wide search chooses among. Sizes here are floats, which are
+// quick however large they get. They may round beyond 9 PB, but suggest.stet checks each answer.
+must not panic
+
+import ./readers { Reader }
+import ./span { Length, Span }
+import ./suggest { Brief }
+import ./tight_fit { even_lengths }
+
+// This is all the even lengths of the largest sample's grid, and keeps a vaster one quick.
+pub const most_lengths = 400
+
+expect even_lengths(36_000).size <= most_lengths
+
+// So many chunks to a file along one axis, which then has `files` files of `cells` cells.
+pub data Grouping { per_file: Length, files: F64, cells: F64 }
+
+// A chunk's length in height, latitude or longitude, which cuts that axis into `count` chunks.
+pub data Side { length: Length, count: Length, groupings: List<Grouping> }
+
+// A chunk's length in time, and how many of the `count` chunks along it each reader fetches.
+pub data Period { length: Length, count: Length, in_map: F64, in_town: F64, splits_days: Bool }
+
+// Periods, heights and groupings run from the shortest up. Latitudes and longitudes begin with
+// those that pad the least. Any whose padding alone would break the limits is left out.
+pub data Choices {
+  brief: Brief,
+  files: F64,
+  file_bytes: F64,
+  map_time: Span,
+  town_time: Span,
+  periods: List<Period>,
+  heights: List<Side>,
+  latitudes: List<Side>,
+  longitudes: List<Side>,
+}
+
+pub fn Choices.new(brief: Brief) -> Choices {
+  Brief { archive, precision, limits, .. } = brief
+  size = archive.size
+  (map_time, town_time) = (Reader.map.request(archive).time, Reader.town.request(archive).time)
+
+  // How much padding may stretch an axis. The last factor keeps an exact fit from rounding away.
+  cells = F64(size.time * size.height) * F64(size.latitude * size.longitude)
+  stretch = F64(limits.files) * F64(limits.file_bytes / precision.bytes) / cells * (1.0 + 1e-12)
+
+  Choices {
+    brief,
+    files: F64(limits.files),
+    file_bytes: F64(limits.file_bytes),
+    map_time,
+    town_time,
+    periods: periods(brief, stretch, map_time, town_time),
+    heights: sides(size.height, stretch).sorted_by(side => side.length),
+    latitudes: sides(size.latitude, stretch),
+    longitudes: sides(size.longitude, stretch),
+  }
+}
+
+fn sides(size: Length, stretch: F64) -> List<Side> {
+  var lengths = even_lengths(size).sorted_by(length => size.ceil_div(length) * length)
+  lengths.truncate(most_lengths)
+  lengths.filter_map(length => {
+    count = size.ceil_div(length)
+    groupings = even_lengths(count).reversed().filter_map(per_file => {
+      (files, cells) = (F64(count.ceil_div(per_file)), F64(length) * F64(per_file))
+      if files * cells <= F64(size) * stretch { Grouping { per_file, files, cells } } else { none }
+    })
+
+    if groupings.is_empty() { none } else { Side { length, count, groupings } }
+  })
+}
+
+fn periods(brief: Brief, stretch: F64, map_time: Span, town_time: Span) -> List<Period> {
+  (steps, size) = (brief.archive.cadence.steps_a_day, brief.archive.size.time)
+  wholes = even_lengths(size.ceil_div(steps)).map(days => Length(min(days * steps, size)))
+  var found = List<Period>()
+  for length in Set.of(even_lengths(size) + wholes) {
+    count = size.ceil_div(length)
+    if F64(count) * F64(length) > F64(size) * stretch { continue }
+    found.push(Period {
+      length,
+      count,
+      in_map: blocks_touched(map_time, F64(length)),
+      in_town: blocks_touched(town_time, F64(length)),
+      splits_days: length % steps != 0 and steps % length != 0 and length < size,
+    })
+  }
+
+  found.sorted_by(period => period.length)
+}
+
+// How many chunks or files of `step` cells a span of time touches. Time never wraps.
+pub fn blocks_touched(span: Span, step: F64) -> F64 {
+  (F64(span.start + span.length) / step).ceil() - (F64(span.start) / step).floor()
+}
