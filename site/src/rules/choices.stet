@@ -1,16 +1,20 @@
 // The ways to cut each axis that the wide search chooses among. Sizes here are floats, which are
-// quick however large they get. They may round beyond 9 PB, but suggest.stet checks each answer.
+// quick however large they get.
 must not panic
 
+import ./axes { Axis, Shape }
 import ./readers { Reader }
 import ./span { Length, Span }
 import ./suggest { Brief }
-import ./tight_fit { even_lengths }
+import ./tight_fit { Fit, even_lengths, tight_fits }
 
 // This is all the even lengths of the largest sample's grid, and keeps a vaster one quick.
 pub const most_lengths = 400
 
 expect even_lengths(36_000).size <= most_lengths
+
+// If fewer shapes of file than this fit, the choices are narrowed to those that can make one.
+const many_fits = 1000
 
 // So many chunks to a file along one axis, which then has `files` files of `cells` cells.
 pub data Grouping { per_file: Length, files: F64, cells: F64 }
@@ -22,7 +26,7 @@ pub data Side { length: Length, count: Length, groupings: List<Grouping> }
 pub data Period { length: Length, count: Length, in_map: F64, in_town: F64, splits_days: Bool }
 
 // Periods, heights and groupings run from the shortest up. Latitudes and longitudes begin with
-// those that pad the least. Any whose padding alone would break the limits is left out.
+// those that pad the least. Any that clearly can't keep to the limits is left out.
 pub data Choices {
   brief: Brief,
   files: F64,
@@ -44,26 +48,37 @@ pub fn Choices.new(brief: Brief) -> Choices {
   cells = F64(size.time * size.height) * F64(size.latitude * size.longitude)
   stretch = F64(limits.files) * F64(limits.file_bytes / precision.bytes) / cells * (1.0 + 1e-12)
 
+  fits = tight_fits(size, precision, limits, many_fits)
+
   Choices {
     brief,
-    files: F64(limits.files),
-    file_bytes: F64(limits.file_bytes),
+    files: at_most(limits.files),
+    file_bytes: at_most(limits.file_bytes),
     map_time,
     town_time,
-    periods: periods(brief, stretch, map_time, town_time),
-    heights: sides(size.height, stretch).sorted_by(side => side.length),
-    latitudes: sides(size.latitude, stretch),
-    longitudes: sides(size.longitude, stretch),
+    periods: periods(brief, stretch, fits, map_time, town_time),
+    heights: sides(size, :height, stretch, fits).sorted_by(side => side.length),
+    latitudes: sides(size, :latitude, stretch, fits),
+    longitudes: sides(size, :longitude, stretch, fits),
   }
 }
 
-fn sides(size: Length, stretch: F64) -> List<Side> {
+// Floats round beyond 2^53, so a limit that large is lowered by more than they could be out.
+fn at_most(limit: Int) -> F64 {
+  if limit < 1 << 53 { F64(limit) } else { F64(limit) * (1.0 - 1e-14) }
+}
+
+fn sides(sizes: Shape, axis: Axis, stretch: F64, fits: [Fit]) -> List<Side> {
+  size = sizes.at(axis)
+  file_counts = Set.of(fits.map(fit => size.ceil_div(fit.chunk.at(axis))))
   var lengths = even_lengths(size).sorted_by(length => size.ceil_div(length) * length)
   lengths.truncate(most_lengths)
   lengths.filter_map(length => {
     count = size.ceil_div(length)
     groupings = even_lengths(count).reversed().filter_map(per_file => {
-      (files, cells) = (F64(count.ceil_div(per_file)), F64(length) * F64(per_file))
+      file_count = count.ceil_div(per_file)
+      if fits.size < many_fits and not file_counts.has(file_count) { return none }
+      (files, cells) = (F64(file_count), F64(length) * F64(per_file))
       if files * cells <= F64(size) * stretch { Grouping { per_file, files, cells } } else { none }
     })
 
@@ -71,13 +86,20 @@ fn sides(size: Length, stretch: F64) -> List<Side> {
   })
 }
 
-fn periods(brief: Brief, stretch: F64, map_time: Span, town_time: Span) -> List<Period> {
+fn periods(
+  brief: Brief,
+  stretch: F64,
+  fits: [Fit],
+  map_time: Span,
+  town_time: Span,
+) -> List<Period> {
   (steps, size) = (brief.archive.cadence.steps_a_day, brief.archive.size.time)
   wholes = even_lengths(size.ceil_div(steps)).map(days => Length(min(days * steps, size)))
   var found = List<Period>()
   for length in Set.of(even_lengths(size) + wholes) {
     count = size.ceil_div(length)
     if F64(count) * F64(length) > F64(size) * stretch { continue }
+    if fits.size < many_fits and not fits.any(fit => fit.takes(size, length)) { continue }
     found.push(Period {
       length,
       count,

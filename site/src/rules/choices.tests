@@ -11,7 +11,17 @@ test "with no room to spare, only lengths that divide their axis are chosen amon
   expect choices.periods.map(period => period.length) == [1, 2, 3, 5, 6, 10, 15, 30]
   expect choices.heights.map(side => side.length) == [1, 3]
   expect choices.latitudes.map(side => side.length) == [9, 3, 1]
-  expect choices.latitudes[2].groupings.map(grouping => grouping.per_file) == [1, 3, 9]
+
+  // A file for each of nine latitudes would be too many.
+  expect choices.latitudes[2].groupings.map(grouping => grouping.per_file) == [3, 9]
+}
+
+test "where few shapes of file fit, only the choices that make one are kept" {
+  // Its five files can only be six days each.
+  choices = choices_for(:classroom, 5, 11_664)
+  expect choices.periods.map(period => period.length) == [1, 2, 3, 6]
+  expect choices.heights.map(side => side.groupings.map(grouping => grouping.per_file))
+    == [[3], [1]]
 }
 
 test "with room, so is every even length, and those that pad the least come first" {

@@ -12,11 +12,19 @@ pub fn Connection.describe(self) -> Text {
   "{@label}: {@delay_ms} ms a fetch, {@megabytes_a_second} MB/s"
 }
 
+pub fn Connection.transfer_seconds(self, bytes: F64) -> F64 {
+  bytes / (F64(@megabytes_a_second) * 1e6)
+}
+
+pub fn Connection.fetch_seconds(self, bytes: F64) -> F64 {
+  F64(@delay_ms) / 1e3 + @transfer_seconds(bytes)
+}
+
 // The reader fetches each file's index, if it has one, and then each chunk, one after another.
 pub fn Connection.seconds(self, layout: Layout, cost: Cost) -> F64 {
   index_bytes = F64(layout.index_bytes_per_file())
   indexes = if index_bytes > 0.0 { F64(cost.files) } else { 0.0 }
   fetches = F64(cost.chunks) + indexes
   bytes = F64(cost.fetched_bytes) + indexes * index_bytes
-  fetches * F64(@delay_ms) / 1e3 + bytes / (F64(@megabytes_a_second) * 1e6)
+  fetches * F64(@delay_ms) / 1e3 + @transfer_seconds(bytes)
 }

@@ -8,7 +8,8 @@ import ./cut { Edges }
 import ./layout { Layout, Precision }
 import ./limits { Limits }
 import ./readers { Reader }
-import ./tight_fit { tight_fit }
+import ./tight_fit { tight_fits }
+import ./wide_search { wide_search }
 
 // A step along the trade-off has to change each reader's wait by this factor to be worth showing.
 const least_step = 1.08
@@ -63,8 +64,9 @@ pub fn suggest(brief: Brief) -> List<Rated> {
 
   Brief { archive, precision, edges, limits, .. } = brief
   var allowed = brief.checked(candidates(archive, precision, edges, limits.file_bytes))
-  if allowed.is_empty() and tight_fit(archive.size, precision, limits) is some(chunk) {
-    allowed = brief.checked([Candidate { chunk, per_file: shape(1, 1, 1, 1) }])
+  allowed.append(brief.checked(wide_search(brief, allowed)))
+  if allowed.is_empty() and tight_fits(archive.size, precision, limits, 1).first() is some(fit) {
+    allowed = brief.checked([Candidate { chunk: fit.chunk, per_file: shape(1, 1, 1, 1) }])
   }
 
   trade_offs(allowed)

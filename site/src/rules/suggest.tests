@@ -234,3 +234,14 @@ test "the same goes for any archive, and for any square chunk" (
     in_files(brief, shape(days * cadence.steps_a_day, levels, side, side), files),
   )
 }
+
+test "the largest sample in its very fewest files gets a quick shape, though few cuts fit" {
+  set_time_limit(120s)
+  (precision, connection, chunk, per_file) = each(
+    (Precision.float64, Connection.home, shape(1, 1, 383, 379), shape(1571, 137, 1, 5)),
+    (Precision.int8, Connection.cloud, shape(7013, 1, 16, 16), shape(1, 137, 1, 1)),
+    (Precision.int8, Connection.disks, shape(843, 1, 600, 1091), shape(20, 137, 3, 1)),
+  )
+  brief = Brief { ..brief_for(:kilometer, 1, 1), precision, connection }
+  expect_to_rival(brief, Layout.fitted(brief.archive.size, chunk, per_file, precision, :padded))
+}

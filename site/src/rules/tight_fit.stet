@@ -1,5 +1,5 @@
-// The last resort, for limits that none of the usual candidates keeps. Making each file a single
-// chunk adds no file and no byte to the largest, so if any layout fits, one of that kind does.
+// The shapes of file that keep to the limits. Making each file a single chunk adds no file and no
+// byte to the largest, so if any layout fits, one of that kind does.
 must not panic
 
 import ./axes { Shape, shape }
@@ -23,11 +23,19 @@ fn Room.after_cutting(self, size: Length, length: Length) -> Room {
 
 fn Room.holds(self, cells: i128) -> Bool { i128(@files) * @cells_in_a_file >= cells }
 
-// Returns a chunk that keeps to the limits, if each has a file to itself.
-pub fn tight_fit(size: Shape, precision: Precision, limits: Limits) -> Shape? {
+// A chunk that keeps to the limits if each has a file to itself, and the room that it had for time.
+pub type Fit { pub readonly chunk: Shape, for_time: Room }
+
+// Whether files that are as high and wide could hold `size` steps in chunks of `length`.
+pub fn Fit.takes(self, size: Length, length: Length) -> Bool {
+  size.ceil_div(length) <= i128(@for_time.files) * (@for_time.cells_in_a_file / length)
+}
+
+// Returns up to `most`, of which no two cut height, latitude and longitude in the same way.
+pub fn tight_fits(size: Shape, precision: Precision, limits: Limits, most: Int) -> List<Fit> {
   whole = Room { files: limits.files, cells_in_a_file: limits.file_bytes / precision.bytes }
   (latitudes, longitudes) = (even_lengths(size.latitude), even_lengths(size.longitude))
-  var tries = 0
+  var found = List<Fit>(), tries = 0
 
   // Maps and towns both want one level, so the fewest levels come first.
   for height in reverse even_lengths(size.height) {
@@ -35,7 +43,7 @@ pub fn tight_fit(size: Shape, precision: Precision, limits: Limits) -> Shape? {
     if not for_level.holds(i128(size.time) * size.latitude * size.longitude) { continue }
     for latitude in latitudes {
       tries += 1
-      if tries > most_tries { return none }
+      if tries > most_tries { return found }
       for_row = for_level.after_cutting(size.latitude, latitude)
       if not for_row.holds(size.time * size.longitude) { continue }
       tries += longitudes.size
@@ -43,12 +51,13 @@ pub fn tight_fit(size: Shape, precision: Precision, limits: Limits) -> Shape? {
         for_cell = for_row.after_cutting(size.longitude, longitude)
         if not for_cell.holds(size.time) { continue }
         time = evened(for_cell.cells_in_a_file, size.time)
-        return shape(time, height, latitude, longitude)
+        found.push(Fit { chunk: shape(time, height, latitude, longitude), for_time: for_cell })
+        if found.size >= most { return found }
       }
     }
   }
 
-  none
+  found
 }
 
 // The shortest length for each number of pieces that `size` can be cut into, from the longest down.

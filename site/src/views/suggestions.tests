@@ -86,11 +86,27 @@ test "the fewest files that hold the century still get a shape that is quick for
   }
 }
 
+// This takes all of the search's tries. `stet profile` on this test shows how long that is.
+test "the largest sample gets a quick shape from nearly full limits" {
+  tab = open_still()
+  tab.type("Archive", "An hourly century at 1 km")
+  enter(tab, "Largest file allowed", "162 TB")
+  enter(tab, "Most files", "1,951")
+
+  // No layout at all can make both wait less than 22.4 minutes.
+  for wait in tab.texts(css("#offer dd"))[4..] {
+    expect wait.strip_prefix("≈ ")?.strip_suffix(" min")?.to_float() is some(minutes)
+      and minutes <= 1.25 * 22.4
+  }
+}
+
 test "a lone suggestion isn't said to suit both readers" {
   tab = open_still()
-  enter(tab, "Most files", "162,000")
-  enter(tab, "Largest file allowed", "1 MB")
-  expect tab.texts(css("#offer dd"))[4..] == ["≈ 32.7 min", "≈ 201 ms"]
+
+  // One file with no room for an index has to be one chunk, which either reader fetches whole.
+  enter(tab, "Most files", "1")
+  enter(tab, "Largest file allowed", "160,943,760,000 B")
+  expect tab.texts(css("#offer dd"))[4..] == ["≈ 26.8 min", "≈ 26.8 min"]
   expect tab.texts(css(".choice small"))
     == ["The search has just one shape to offer. Looser limits may give a better one."]
 }
