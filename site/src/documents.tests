@@ -45,6 +45,35 @@ test "the specification says which limit is broken" {
   expect specification(plan).contains("within the limit of 6,916 B\n")
 }
 
+fn month_stored_short(file_bytes: Int) -> Plan {
+  var plan = Plan.starting_from(:classroom)
+  plan.brief.edges = :trimmed
+  plan.brief.limits.file_bytes = file_bytes
+  plan
+}
+
+test "chunks that are stored short also get the sizes that Zarr would write" {
+  expect specification(month_stored_short(5000)).split_text("\n\n").list()[3] == """
+    Files, apart from metadata
+      Chunks in a file  1 × 1 × 3 × 4 = 12
+      Count             15, within the limit of 50
+      Largest           4,732 bytes (4.73 kB), within the limit of 5 kB
+      Indexes           2,940 bytes (2.94 kB)
+      Total stored      61,260 bytes (61.3 kB)
+      Largest in Zarr   6,916 bytes (6.92 kB), OVER the limit of 5 kB
+      Total in Zarr     103,740 bytes (104 kB)
+    """
+  expect specification(month_stored_short(6916))
+    .contains("Largest in Zarr   6,916 bytes (6.92 kB), within the limit of 6,916 B\n")
+  expect specification(month_stored_short(6915))
+    .contains("Largest in Zarr   6,916 bytes (6.92 kB), OVER the limit of 6,915 B\n")
+}
+
+test "there are no rows for Zarr if chunks are padded, or none is partial" {
+  even = Plan { ..month_stored_short(5000), chunk: shape(10, 1, 3, 6) }
+  expect not specification(each(even, Plan.starting_from(:classroom))).contains("in Zarr")
+}
+
 test "a reader over the seam, of chunks that are stored short, matches a count by hand" {
   var plan = Plan.starting_from(:classroom)
   plan.brief.edges = :trimmed

@@ -39,3 +39,27 @@ test "the Zarr metadata warns that Zarr can't store chunks short" {
   enter(tab, "Time chunk", "1,461")
   expect tab.count(css(".paper .alert")) == 0
 }
+
+test "the warning says when Zarr's largest file is over the limit" {
+  padding =
+    "Zarr always pads partial chunks. Set them to Padded to see the sizes that it will store."
+  tab = open_still()
+  tab.type("Archive", "A month, small enough to count")
+  tab.click(role(:tab, "zarr.json"))
+  enter(tab, "Largest file allowed", "5 kB")
+  expect tab.count(css(".paper .alert")) == 0
+  tab.type("Partial chunks", "Stored short")
+  expect tab.texts(css(".paper .alert"))
+    == ["{padding} Zarr's largest file, of 6.92 kB, is over the limit of 5 kB."]
+  enter(tab, "Largest file allowed", "6,916 B")
+  expect tab.texts(css(".paper .alert")) == [padding]
+  enter(tab, "Largest file allowed", "6,915 B")
+  expect tab.texts(css(".paper .alert"))
+    == ["{padding} Zarr's largest file, of 6.92 kB, is over the limit of 6,915 B."]
+
+  for (axis, length) in [("Time", 10), ("Latitude", 3), ("Longitude", 6)] {
+    enter(tab, "{axis} chunk", "{length}")
+  }
+
+  expect tab.count(css(".paper .alert")) == 0
+}
