@@ -165,19 +165,36 @@ fn bits(metadata: json.Doc) -> Int {
 }
 
 fn expect_zarr_to_agree(take plan: Plan) {
-  // Zarr always pads, and the page warns of that where chunks are to be stored short.
   plan.brief.edges = :padded
   (stored, text) = (stored_by_zarr(zarr_metadata(plan.layout())), specification(plan))
   expect figures(text, "Count") == [stored.chunks, stored.files].map(count => "{count}")
   expect figures(text, "Largest") == ["{stored.largest_file}"]
   expect figures(text, "Indexes") == ["{stored.indexes}"]
   expect figures(text, "Total stored") == ["{stored.total}"]
+  expect not text.contains("in Zarr")
+  is_over = stored.largest_file > plan.brief.limits.file_bytes
+  expect rows(text, "Largest").map(row => row.contains("OVER")) == [is_over]
+
+  // Zarr always pads. So wherever storing chunks short saves anything, the padded rows are there
+  // too.
+  plan.brief.edges = :trimmed
+  short = specification(plan)
+  expect stored_by_zarr(zarr_metadata(plan.layout())) == stored
+  if figures(short, "Total stored") == ["{stored.total}"] {
+    expect rows(short, "Largest") == rows(text, "Largest") and not short.contains("in Zarr")
+  } else {
+    expect rows(short, "Largest in Zarr") == rows(text, "Largest")
+    expect rows(short, "Total in Zarr") == rows(text, "Total stored")
+  }
+}
+
+fn rows(text: Str, label: Str) -> List<Text> {
+  text.lines().filter_map(line => Text((try line.strip_prefix("  {label}  ")).trim()))
 }
 
 // The digits of the first number in each row that has this label.
 fn figures(text: Str, label: Str) -> List<Text> {
-  text.lines()
-    .filter_map(line => (try line.strip_prefix("  {label}  ")).trim().cut(' ').0.replace(",", ""))
+  rows(text, label).map(row => row.cut(' ').0.replace(",", ""))
 }
 
 test "Zarr would store what the specification counts, for any plan" (plan: Plan) {
