@@ -3,6 +3,7 @@ import ./measures { dimensions }
 import ./rules/axes { Axis }
 import ./rules/cut { Cut }
 import ./rules/layout { Layout, Precision }
+import ./rules/limits { Limits }
 import ./rules/packing { packing_for }
 import ./rules/plan { Plan }
 import ./rules/readers { Reader }
@@ -53,17 +54,28 @@ fn verdict(is_allowed: Bool, limit: Str) -> Text {
   if is_allowed { "within the limit of {limit}" } else { "OVER the limit of {limit}" }
 }
 
+fn largest_file(layout: Layout, limits: Limits) -> Text {
+  size_verdict = verdict(limits.allow_size(layout), words.exact_bytes(limits.file_bytes))
+  "{size(layout.largest_file_bytes())}, {size_verdict}"
+}
+
 fn file_section(plan: Plan) -> Text {
   (layout, limits) = (plan.layout(), plan.brief.limits)
   count_verdict = verdict(limits.allow_count(layout), exact(limits.files))
-  size_verdict = verdict(limits.allow_size(layout), words.exact_bytes(limits.file_bytes))
-  section("Files, apart from metadata", [
+  var rows: List<(Str, Text)> = [
     ("Chunks in a file", "{dimensions(layout.per_file())} = {exact(layout.chunks_per_file())}"),
     ("Count", "{exact(layout.file_count())}, {count_verdict}"),
-    ("Largest", "{size(layout.largest_file_bytes())}, {size_verdict}"),
+    ("Largest", largest_file(layout, limits)),
     ("Indexes", size(layout.index_bytes())),
     ("Total stored", size(layout.stored_bytes())),
-  ])
+  ]
+
+  if layout.grows_in_zarr() {
+    rows.push(("Largest in Zarr", largest_file(layout.padded(), limits)))
+    rows.push(("Total in Zarr", size(layout.padded().stored_bytes())))
+  }
+
+  section("Files, apart from metadata", rows)
 }
 
 fn reader_section(plan: Plan, reader: Reader) -> Text {

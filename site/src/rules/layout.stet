@@ -3,7 +3,7 @@ must not panic
 
 import ./axes { Axis, PerAxis, Shape, per_axis }
 import ./box_sum { box_sum, box_sum_factors }
-import ./cut { Cells, Cut, Edges, files_add_up }
+import ./cut { Cells, Cut, Edges, even_cut_is_unpadded, files_add_up }
 import ./volume { Count, product, product_grows, products_multiply, volume }
 
 pub const index_entry_bytes = 16
@@ -81,6 +81,19 @@ pub fn Layout.partial_chunk_count(self) -> i128 {
   claim result == @chunk_count() - product(axis => @cuts.at(axis).full_chunk_count())
 
   @chunk_count() - @multiplied(cut => cut.full_chunk_count())
+}
+
+// Whether some chunks are stored short, which Zarr would pad.
+pub fn Layout.grows_in_zarr(self) -> Bool {
+  // Where the curator isn't told of padding, Zarr's files are just as large as she's shown.
+  claim result or @padded().largest_file_bytes() == @largest_file_bytes()
+  claim result or @padded().stored_bytes() == @stored_bytes()
+
+  proof even_cut_is_unpadded(@cuts.time)
+  proof even_cut_is_unpadded(@cuts.height)
+  proof even_cut_is_unpadded(@cuts.latitude)
+  proof even_cut_is_unpadded(@cuts.longitude)
+  @edges is :trimmed and Axis.all.any(axis => @cuts.at(axis).size % @cuts.at(axis).chunk != 0)
 }
 
 pub fn Layout.chunks_per_file(self) -> Count {

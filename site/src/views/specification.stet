@@ -94,13 +94,19 @@ view Papers() {
     </button>
   </div>
   <tabs.Panel id="papers" class="paper">
-    if @paper is :zarr
-        and editor.layout.edges is :trimmed
-        and editor.layout.partial_chunk_count() > 0 {
-      <p class="alert warning">
-        "Zarr always pads partial chunks. Set them to Padded to see the sizes that it will store."
-      </p>
-    }
+    if @paper is :zarr and editor.layout.grows_in_zarr() { <PaddingWarning/> }
     <code_view.Code text={@text} title={@paper.file_name} line_numbers={false}/>
   </tabs.Panel>
+}
+
+view PaddingWarning() {
+  (padded, limits) = (editor.layout.padded(), editor.brief.limits)
+
+  <p class="alert warning">
+    "Zarr always pads partial chunks. Set them to Padded to see the sizes that it will store."
+    if not limits.allow_size(padded) {
+      " Zarr's largest file, of {words.bytes(padded.largest_file_bytes())}, is over the limit of "
+      "{words.exact_bytes(limits.file_bytes)}."
+    }
+  </p>
 }

@@ -84,3 +84,11 @@ proof fn sum_up_to(cut: Cut, edges: Edges, runs: Runs, end: Int) {
 
   if end > 0 { sum_up_to(cut, edges, runs, end - 1) }
 }
+
+pub proof fn even_cut_is_unpadded(cut: Cut) {
+  claim if cut.size % cut.chunk == 0 {
+    cut.longest_file(:padded) == cut.longest_file(:trimmed)
+      and cut.stored_cells(:padded, cut.chunk_count())
+        == cut.stored_cells(:trimmed, cut.chunk_count())
+  }
+}
