@@ -222,7 +222,27 @@ test "packed numbers span 170 K to 340 K in the specification's steps, and a gap
   (coldest, hottest) = (((170.0 - offset) / scale).round(), ((340.0 - offset) / scale).round())
   for code in [coldest, hottest, fill] { expect -half <= code < half }
   expect fill < coldest or fill > hottest
-  expect specification(plan).contains("{bits(metadata)}-bit packed, in steps of {scale} °C\n")
+  expect rows(specification(plan), "Precision")
+    == ["{bits(metadata)}-bit packed, in steps of {scale} °C, for 170 K to 340 K"]
+}
+
+test "packed numbers mark a gap in their attributes, and say what they can hold" {
+  (precision, attributes, row) = each(
+    (
+      Precision.int16,
+      `{"units": "K", "scale_factor": 0.003, "add_offset": 255.0, "_FillValue": -32768}`,
+      "16-bit packed, in steps of 0.003 °C, for 170 K to 340 K",
+    ),
+    (
+      Precision.int8,
+      `{"units": "K", "scale_factor": 0.7, "add_offset": 255.0, "_FillValue": -128}`,
+      "8-bit packed, in steps of 0.7 °C, for 170 K to 340 K",
+    ),
+  )
+  var plan = Plan.starting_from(:classroom)
+  plan.brief.precision = precision
+  expect zarr_metadata(plan.layout()).contains(attributes)
+  expect rows(specification(plan), "Precision") == [row]
 }
 
 test "floats aren't scaled, and a gap is not a number" {
@@ -231,5 +251,6 @@ test "floats aren't scaled, and a gap is not a number" {
   metadata = json.parse(zarr_metadata(plan.layout()))
   expect metadata.at("fill_value").text() == "NaN"
   expect json.normalize(metadata.at("attributes").json()) == `{"units":"K"}`
-  expect specification(plan).contains("{bits(metadata)}-bit float")
+  expect rows(specification(plan), "Precision")
+    == ["{bits(metadata)}-bit float, in steps of {plan.brief.precision.step}"]
 }

@@ -5,7 +5,7 @@
   "shape": [30, 3, 9, 18],
   "data_type": "int16",
   "fill_value": -32768,
-  "attributes": {"units": "K", "scale_factor": 0.003, "add_offset": 255.0},
+  "attributes": {"units": "K", "scale_factor": 0.003, "add_offset": 255.0, "_FillValue": -32768},
   "chunk_key_encoding": {"name": "default"},
   "chunk_grid": {"name": "regular", "configuration": {"chunk_shape": [7, 1, 12, 20]}},
   "codecs": [{
