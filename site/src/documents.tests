@@ -254,3 +254,26 @@ test "floats aren't scaled, and a gap is not a number" {
   expect rows(specification(plan), "Precision")
     == ["{bits(metadata)}-bit float, in steps of {plan.brief.precision.step}"]
 }
+
+// What a reader that goes by the CF attributes alone makes of a stored number. A gap is none.
+fn read_by_cf(metadata: json.Doc, stored: F64) -> F64? {
+  attributes = metadata.at("attributes")
+  if stored.is_nan() { return none }
+  if attributes.at("_FillValue").has_value() and F64(attributes.at("_FillValue").int()) == stored {
+    return none
+  }
+
+  if not attributes.at("scale_factor").has_value() { return stored }
+  stored * attributes.at("scale_factor").float() + attributes.at("add_offset").float()
+}
+
+test "a CF reader takes what Zarr stores for a gap as a gap, and any other number as a reading" (
+  plan: Plan,
+  other: i8,
+) {
+  metadata = json.parse(zarr_metadata(plan.layout()))
+  is_float = metadata.at("data_type").text().starts_with("float")
+  gap = if is_float { F64.nan() } else { F64(metadata.at("fill_value").int()) }
+  expect read_by_cf(metadata, gap) is none
+  expect (read_by_cf(metadata, F64(other)) is none) == (F64(other) == gap)
+}
