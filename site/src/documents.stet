@@ -4,7 +4,7 @@ import ./rules/axes { Axis }
 import ./rules/cut { Cut }
 import ./rules/layout { Layout, Precision }
 import ./rules/limits { Limits }
-import ./rules/packing { packing_for }
+import ./rules/packing { Kelvin, coldest, hottest, packing_for }
 import ./rules/plan { Plan }
 import ./rules/readers { Reader }
 import ./words { counted, exact }
@@ -29,12 +29,20 @@ fn size(bytes: i128) -> Text {
   if bytes < 1000 { counted(bytes, "byte") } else { "{exact(bytes)} bytes ({words.bytes(bytes)})" }
 }
 
+fn kelvins(amount: Kelvin) -> Text { amount.text().without_trailing_zeros() }
+
+fn precision_text(precision: Precision) -> Text {
+  steps = "{precision.label}, in steps of {precision.step}"
+  if packing_for(precision) is none { return steps }
+  "{steps}, for {kelvins(coldest)} K to {kelvins(hottest)} K"
+}
+
 fn archive_section(plan: Plan) -> Text {
   layout = plan.layout()
   section("Archive", [
     ("Shape", dimensions(layout.size())),
     ("Time step", plan.brief.archive.cadence.label),
-    ("Precision", "{layout.precision.label}, in steps of {layout.precision.step}"),
+    ("Precision", precision_text(layout.precision)),
     ("Temperatures", size(layout.data_bytes())),
   ])
 }
@@ -99,11 +107,12 @@ fn fill_value(precision: Precision) -> Text {
   if packing_for(precision) is some(packing) { "{packing.fill}" } else { `"NaN"` }
 }
 
+// A reader that goes by the CF conventions finds a gap by `_FillValue`, and not by `fill_value`.
 fn attributes(precision: Precision) -> Text {
   packing = packing_for(precision) else return `{"units": "K"}`
-  scale = packing.scale.text().without_trailing_zeros()
+  (scale, offset) = (kelvins(packing.scale), packing.offset)
   """
-    \{"units": "K", "scale_factor": {scale}, "add_offset": {packing.offset}.0}
+    \{"units": "K", "scale_factor": {scale}, "add_offset": {offset}.0, "_FillValue": {packing.fill}}
     """
 }
 

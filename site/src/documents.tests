@@ -219,9 +219,9 @@ test "packed numbers span 170 K to 340 K in the specification's steps, and a gap
   scale = metadata.at("attributes").at("scale_factor").float()
   offset = metadata.at("attributes").at("add_offset").float()
   (fill, half) = (F64(metadata.at("fill_value").int()), F64(1 << (bits(metadata) - 1)))
-  (coldest, hottest) = (((170.0 - offset) / scale).round(), ((340.0 - offset) / scale).round())
-  for code in [coldest, hottest, fill] { expect -half <= code < half }
-  expect fill < coldest or fill > hottest
+  (lowest, highest) = (((170.0 - offset) / scale).round(), ((340.0 - offset) / scale).round())
+  for code in [lowest, highest, fill] { expect -half <= code < half }
+  expect fill < lowest or fill > highest
   expect rows(specification(plan), "Precision")
     == ["{bits(metadata)}-bit packed, in steps of {scale} °C, for 170 K to 340 K"]
 }

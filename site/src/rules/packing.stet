@@ -6,8 +6,8 @@ import ./layout { Precision }
 pub type Kelvin = Decimal(3)
 
 // The records at the Earth's surface are about 184 K and 330 K, so these leave a margin.
-const coldest: Kelvin = 170
-const hottest: Kelvin = 340
+pub const coldest: Kelvin = 170
+pub const hottest: Kelvin = 340
 
 // A code stands for `code * scale + offset` kelvins, but `fill` means that there's no reading.
 pub data Packing { scale: Kelvin, offset: Int, fill: Int }
