@@ -53,7 +53,7 @@ pub fn candidates(
   found
 }
 
-spec fn Candidate.padded_file_bytes(self, archive: Archive, precision: Precision) -> Int {
+pub spec fn Candidate.padded_file_bytes(self, archive: Archive, precision: Precision) -> Int {
   Layout.fitted(archive.size, @chunk, @per_file, precision, :padded).largest_file_bytes()
 }
 

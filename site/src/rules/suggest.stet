@@ -33,10 +33,14 @@ fn Rated.slower_seconds(self) -> F64 { max(@map_seconds, @town_seconds) }
 fn Rated.quicker_seconds(self) -> F64 { min(@map_seconds, @town_seconds) }
 
 pub fn Brief.rate(self, layout: Layout) -> Rated {
+  require layout.size() == @archive.size
+
   Rated { layout, map_seconds: @seconds(layout, :map), town_seconds: @seconds(layout, :town) }
 }
 
 fn Brief.seconds(self, layout: Layout, reader: Reader) -> F64 {
+  proved require layout.size() == @archive.size
+
   @connection.seconds(layout, cost_of(layout, reader.request(@archive)))
 }
 
@@ -74,9 +78,25 @@ pub fn suggest(brief: Brief) -> List<Rated> {
 
 // Rates the candidates that keep to the limits, both as they are and once they're padded.
 fn Brief.checked(self, tried: [Candidate]) -> List<Rated> {
+  claim every rated in result {
+    @is_stored_by(rated.layout)
+      and @limits.are_kept_by(rated.layout)
+      and @limits.are_kept_by(rated.layout.padded())
+  }
+
+  claim if result.is_empty() {
+    every candidate in tried {
+      layout = Layout.fitted(@archive.size, candidate.chunk, candidate.per_file, @precision, @edges)
+      not @limits.allow(layout)
+        or candidate.padded_file_bytes(@archive, @precision) > @limits.file_bytes
+    }
+  }
+
   var allowed = List<Rated>()
   for candidate in tried {
     layout = Layout.fitted(@archive.size, candidate.chunk, candidate.per_file, @precision, @edges)
+    prove layout.padded()
+      == Layout.fitted(@archive.size, candidate.chunk, candidate.per_file, @precision, :padded)
     if @limits.allow(layout) and @limits.allow(layout.padded()) { allowed.push(@rate(layout)) }
   }
 
