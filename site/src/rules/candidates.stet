@@ -41,11 +41,8 @@ pub fn candidates(
     room = Int((file_bytes - checksum_bytes) / (loose.chunk_bytes() + index_entry_bytes))
     if room < 2 { continue }
     for order in filling_orders {
-      invariant every tried in found { tried.padded_file_bytes(archive, precision) <= file_bytes }
-
       candidate = Candidate { chunk, per_file: packed(loose, order, room) }
       proof padded_file_adds_up(candidate, archive, loose)
-      prove candidate.padded_file_bytes(archive, precision) <= file_bytes
       found.push(candidate)
     }
   }

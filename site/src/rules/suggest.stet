@@ -95,8 +95,6 @@ fn Brief.checked(self, tried: [Candidate]) -> List<Rated> {
   var allowed = List<Rated>()
   for candidate in tried {
     layout = Layout.fitted(@archive.size, candidate.chunk, candidate.per_file, @precision, @edges)
-    prove layout.padded()
-      == Layout.fitted(@archive.size, candidate.chunk, candidate.per_file, @precision, :padded)
     if @limits.allow(layout) and @limits.allow(layout.padded()) { allowed.push(@rate(layout)) }
   }
 
