@@ -22,26 +22,6 @@ Chromium. These commands need Node 22.15 or later, and some tests need Chromium.
 In site/src, `rules/` has the counting and the search, `drawing/` the geometry, `views/` the panels,
 and `editor.stet` the state.
 
-## Questions for the owner
-
-Each of these can hurt a curator, and the brief doesn't settle it.
-
-1. **Should the file limit count `zarr.json`?** It counts data files only, so a limit of 81 can get
-   a suggestion of 81, which is 82 with the metadata, before any folders. Keeping one back would
-   suit a hard quota, but would refuse a limit of one file.
-2. **Should `zarr.json` be offered when chunks are stored short?** Zarr pads them. The month's
-   largest file is then 4.73 kB, within a limit of 5 kB, but Zarr would write 6.92 kB. The page
-   warns of padding, and the downloads don't.
-3. **Should packed numbers also get a `_FillValue` attribute?** A gap is marked only by Zarr's
-   `fill_value`. A reader that goes by the CF attributes alone would unpack it as 157 K or 165 K.
-   Try the file with your own readers. Air colder than 170 K, as in the mesosphere, may not pack.
-4. **Is a poor suggestion acceptable when the limits are nearly full?** With the daily century in
-   162,000 files of 1 MB, the one shape on offer takes 33 minutes for a map, though another that
-   fits takes 22 seconds at most. With 5% more files it's 6 seconds. Doing better needs a wider
-   search.
-5. **Should choosing a sample ask first?** It resets the other choices. Undo brings them back, but
-   not after a reload.
-
 ## The rules, and what's proved
 
 **Chunk and byte counts are exact, including partial chunks.** They're 128-bit integers. With up to
@@ -74,16 +54,20 @@ for. A bar's close-up is proved to leave none out. The proof stops at whole cell
 the screen is only tested, by reading the page back for every span of longitude on a small grid. A
 sliver is thickened, so it can overlap what's beside it.
 
-**A suggested shape keeps to the limits on file count and size.** The search checks each candidate
-on every call, and drops those that fail. It's proved that this check passes just the layouts that
-have few enough files and no file that's too large, with its padding and index. It's also proved
-that nothing else is suggested, that a suggestion keeps the archive's size and precision, and that
-putting one to use doesn't alter it. The search is proved never to panic, and to suggest something
-if any of its usual candidates passes. That they're good ones is only tested.
+**A suggested shape keeps to the limits on file count and size, even once Zarr pads it.** The search
+checks each candidate on every call, as it is and padded, and drops those that fail. It's proved
+that this check passes just the layouts that have few enough files and no file that's too large,
+with its padding and index. It's also proved that nothing else is suggested, that a suggestion keeps
+the archive's size and precision, and that putting one to use doesn't alter it. The search is proved
+never to panic, and to suggest something if any of its usual candidates keeps to the limits.
 
-**If a shape fits, one is suggested.** When no usual candidate passes, the search tries every way to
+**If a shape fits, one is suggested.** When no other candidate passes, the search tries every way to
 cut the archive into files of one chunk. That this misses nothing is only tested, on limits that a
 drawn layout just fits. On a grid larger than the 1 km sample's, the search may give up first.
+
+**The fairest shape is nearly the quickest, even when the limits are full.** This is only tested:
+its slower reader waits at most a quarter longer than on a drawn square layout that just fits, or on
+any square layout of a tiny archive. "How near the search comes" has the measurements.
 
 **"No shape can fit" means that none exists.** The page says so when the temperatures alone take
 more than the limits hold. It's proved that no choice of chunks, files or edges then keeps to the
@@ -94,18 +78,60 @@ found", which makes no such promise.
 temperature from 170 K to 340 K, taken in thousandths, to within half a step, and that none of them
 is stored as the fill value. The text is only tested: a model of Zarr works out the files and their
 sizes from it alone, and has to match the specification, for the samples and for generated plans.
-That also checks the bytes in each precision, which the proofs take as given. Zarr can't store a
-chunk short, and the page warns of that. The file hasn't been tried with a Zarr library.
+That also checks the bytes in each precision, which the proofs take as given. The file hasn't been
+tried with a Zarr library.
+
+**The downloads show what Zarr would write.** Zarr can't store a chunk short. `zarr.json` is still
+offered then, but if any chunk is partial, `layout.txt` adds "Largest in Zarr", with its own
+verdict, and "Total in Zarr". The page warns of padding, and says so if that file is over the limit.
+It's proved that where the rows are left out, padding changes neither figure. That the rows are
+those of the same layout set to Padded is only tested, against the model of Zarr.
+
+**A gap in packed data isn't read as a temperature.** Packed precisions have the attribute
+`_FillValue`, equal to `fill_value`, and `layout.txt` gives the range that they hold. Floats mark a
+gap with NaN. This is only tested, with a model of a reader that goes by the CF attributes.
 
 No proof covers a view, so it's only tested that each control changes the right choice, and that
 each panel shows the right figure or message. So are the estimated waits, how numbers are read, the
 rest of the drawings, links and undo. What you type, and the plan in a link, are checked at run time.
 
+## How near the search comes
+
+The search starts from some usual candidates. It then tries the even cuts of each axis, in every
+shape of file that fits, for the fairest wait and, more briefly, for ten leanings to either reader.
+
+It was measured once against an exhaustive search of padded layouts whose tiles are at most twice as
+long as wide, on 4,436 drawn limits that some shape fits. They covered the samples and other
+archives, in every precision and connection, and over half allowed the fewest files possible or one
+more. The fairest shape's slower reader waited this much longer than on the best such layout:
+
+| Cases                           | At most    |
+|---------------------------------|------------|
+| Half                            | no longer  |
+| 90%                             | 2% longer  |
+| 99%                             | 8% longer  |
+| All with files of under 100 TB  | 18% longer |
+| All                             | 29% longer |
+
+The slowest of those searches took about a quarter of a second, on the 1 km sample.
+
+Where it stops:
+
+- It doesn't look for a gain of under 3%, and it ends after a set number of tries. The 1 km sample
+  can use them all, and that costs most with files of hundreds of terabytes.
+- It prefers square tiles, since strips hurt anyone who reads a region. A tile three times as long
+  as wide has to be 9% quicker, one four times 18%, and one sixteen times twice as quick. So a strip
+  is suggested where little else fits, and a quicker strip can be passed over.
+- It prefers chunks of whole days, or of even parts of one. Any other has to be 10% quicker.
+- On a grid larger than the 1 km sample's, it takes only the 400 lengths on each axis that pad the
+  least. That wasn't measured, and the very largest take most of a second.
+
 ## What it assumes
 
 The brief leaves these open.
 
-- The size limit is on each file, and the count is of data files.
+- The size limit is on each file. The count is of data files only, and leaves out `zarr.json`.
+- Choosing a sample resets the other choices without asking, since Undo brings them back.
 - Nothing is compressed, and a kilobyte is 1,000 bytes.
 - A file holds a box of chunks, as a Zarr shard does. If it has room for more than one, it has an
   index of 16 bytes for each, and 4 more.
