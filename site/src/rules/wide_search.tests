@@ -73,6 +73,13 @@ test "the fairest shape is within a quarter of every square layout of a tiny arc
   expect max(fair.map_seconds, fair.town_seconds) <= 1.25 * best
 }
 
+test "half a day is tried as a period, though ten hours would cut a short record as evenly" {
+  brief =
+    brief_for(PerAxis { time: 6, height: 6, latitude: 2, longitude: 6 }, :hourly, :int16, 6, 20)
+  found = suggest(brief)
+  expect found[fairest(found) else panic("a layout fits")].layout.chunk() == shape(12, 1, 2, 3)
+}
+
 fn expect_answers_to_fit(brief: Brief) {
   for found in wide_search(brief, []) {
     layout =
