@@ -94,10 +94,12 @@ fn periods(
   town_time: Span,
 ) -> List<Period> {
   (steps, size) = (brief.archive.cadence.steps_a_day, brief.archive.size.time)
-  parts = even_lengths(steps).filter(length => steps % length == 0 and length <= size)
+
+  // A period that isn't even may keep the map's day in fewer chunks, so every short one is taken.
+  shorts = List.filled_by(min(10 * steps, size), before => Length(before + 1))
   wholes = even_lengths(size.ceil_div(steps)).map(days => Length(min(days * steps, size)))
   var found = List<Period>()
-  for length in Set.of(even_lengths(size) + parts + wholes) {
+  for length in Set.of(even_lengths(size) + shorts + wholes) {
     count = size.ceil_div(length)
     if F64(count) * F64(length) > F64(size) * stretch { continue }
     if fits.size < many_fits and not fits.any(fit => fit.takes(size, length)) { continue }

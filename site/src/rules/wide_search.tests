@@ -80,6 +80,12 @@ test "half a day is tried as a period, though ten hours would cut a short record
   expect found[fairest(found) else panic("a layout fits")].layout.chunk() == shape(12, 1, 2, 3)
 }
 
+test "so is a day and a half, where the even period would split the map's day" {
+  size: PerAxis<Few> = PerAxis { time: 4, height: 2, latitude: 2, longitude: 2 }
+  found = suggest(brief_for(size, :six_hourly, :float64, 6, 33))
+  expect found[fairest(found) else panic("a layout fits")].layout.chunk() == shape(6, 1, 1, 1)
+}
+
 fn expect_answers_to_fit(brief: Brief) {
   for found in wide_search(brief, []) {
     layout =
