@@ -95,6 +95,22 @@ No proof covers a view, so it's only tested that each control changes the right 
 each panel shows the right figure or message. So are the estimated waits, how numbers are read, the
 rest of the drawings, links and undo. What you type, and the plan in a link, are checked at run time.
 
+## Your requests, and your mix
+
+- You can keep up to six requests of your own, and at least one. "Add a request" copies the selected
+  reader's box as it's shown, names it "Request N" with the lowest free N from 2, and selects it.
+- A name is trimmed, has 1 to 40 characters on one line, and isn't another reader's. A character is
+  a Unicode code point, and names are compared exactly, so capitals tell two apart.
+- Every reader has "Times a day", from 0 to 1,000,000, and at first 1. A day's chunks, files and
+  bytes are exactly the sum of each reader's, times its count. Nothing is cached or shared between
+  requests. If every count is 0, `layout.txt` has no "A day's mix", and no shape is offered.
+- "Best for your mix" offers the shape with the shortest day's wait that the search finds. It keeps
+  to both limits, also once Zarr pads it. It's never slower than a dot, or than a layout in use that
+  keeps to those limits. If that layout is as quick, the panel says that it's the best found.
+- Requests, names and counts are kept in the link, and each change is one step of Undo. A link from
+  before there was a mix opens with its one request, and every count at 1. A link that breaks these
+  rules is damaged. Choosing a sample resets the requests and counts.
+
 ## How near the search comes
 
 The search starts from some usual candidates. It then tries the even cuts of each axis, in every
