@@ -6,7 +6,7 @@ import ./rules/layout { Layout, Precision }
 import ./rules/limits { Limits }
 import ./rules/packing { Kelvin, coldest, hottest, packing_for }
 import ./rules/plan { Plan }
-import ./rules/readers { Reader }
+import ./rules/roster { Seat }
 import ./words { counted, exact }
 
 pub fn specification(plan: Plan) -> Text {
@@ -15,7 +15,7 @@ pub fn specification(plan: Plan) -> Text {
     archive_section(plan),
     chunk_section(plan.layout()),
     file_section(plan),
-  ].list() + Reader.all.map(reader => reader_section(plan, reader))
+  ].list() + plan.roster.seats().map(seat => reader_section(plan, seat))
 
   "{sections.join("\n\n")}\n"
 }
@@ -86,10 +86,10 @@ fn file_section(plan: Plan) -> Text {
   section("Files, apart from metadata", rows)
 }
 
-fn reader_section(plan: Plan, reader: Reader) -> Text {
-  (request, cost) = (plan.request(reader), plan.cost(reader))
+fn reader_section(plan: Plan, seat: Seat) -> Text {
+  (request, cost) = (plan.request(seat), plan.cost(seat))
   places = Axis.all.map(axis => measures.place(plan.brief.archive, axis, request.at(axis)))
-  section(reader.label, [
+  section(plan.roster.name(seat), [
     ("Covers", places.join("; ")),
     ("Touches", "{counted(cost.chunks, "chunk")} in {counted(cost.files, "file")}"),
     ("Asks for", size(cost.wanted_bytes)),

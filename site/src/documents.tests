@@ -1,6 +1,7 @@
 import json
 import ./rules/archive { Sample }
 import ./rules/axes { shape }
+import ./rules/roster { Roster }
 
 test "the specification of a small archive matches a count by hand" {
   // There are 5 × 3 × 3 × 4 chunks, of which 4 × 3 × 2 × 3 are full.
@@ -171,7 +172,7 @@ fn expect_zarr_to_agree(take plan: Plan) {
   expect figures(text, "Largest") == ["{stored.largest_file}"]
   expect figures(text, "Indexes") == ["{stored.indexes}"]
   expect figures(text, "Total stored") == ["{stored.total}"]
-  expect not text.contains("in Zarr")
+  expect not has_zarr_row(text)
   is_over = stored.largest_file > plan.brief.limits.file_bytes
   expect rows(text, "Largest").map(row => row.contains("OVER")) == [is_over]
 
@@ -181,11 +182,22 @@ fn expect_zarr_to_agree(take plan: Plan) {
   short = specification(plan)
   expect stored_by_zarr(zarr_metadata(plan.layout())) == stored
   if figures(short, "Total stored") == ["{stored.total}"] {
-    expect rows(short, "Largest") == rows(text, "Largest") and not short.contains("in Zarr")
+    expect rows(short, "Largest") == rows(text, "Largest") and not has_zarr_row(short)
   } else {
     expect rows(short, "Largest in Zarr") == rows(text, "Largest")
     expect rows(short, "Total in Zarr") == rows(text, "Total stored")
   }
+}
+
+// A section's title isn't indented, and may be any name that the curator likes.
+fn has_zarr_row(text: Str) -> Bool {
+  text.lines().any(line => line.starts_with("  ") and line.contains("in Zarr"))
+}
+
+test "a request's name isn't taken for one of Zarr's rows" {
+  roster = json.decode<Roster>(`{"own": [{"name": "Total in Zarr  5"}]}`)
+  expect_zarr_to_agree(Plan { ..Plan.starting_from(:classroom), roster })
+  expect has_zarr_row(specification(month_stored_short(5000)))
 }
 
 fn rows(text: Str, label: Str) -> List<Text> {

@@ -8,7 +8,7 @@ import ./rules/cut { Edges }
 import ./rules/layout { Layout, Precision }
 import ./rules/limits { Limit }
 import ./rules/plan { Plan }
-import ./rules/readers { Reader }
+import ./rules/roster { Seat, reader_in }
 import ./rules/span { Length, Position }
 
 pub var current = first_plan()
@@ -18,13 +18,15 @@ var settled = first_plan()
 var history = undo.History<Plan>.new()
 
 // These two only choose what the cube shows, so they aren't part of the plan.
-pub var reader = Reader.map
+pub var seat: Seat = 0
 pub var upright = Axis.time
 
 pub live brief = @current.brief
 pub live archive = @brief.archive
 pub live layout = @current.layout()
-pub live request = @current.request(@reader)
+pub live roster = @current.roster
+pub live reader = reader_in(@seat)
+pub live request = @current.request(@seat)
 pub live can_undo = @history.can_undo()
 pub live can_redo = @history.can_redo()
 
@@ -44,22 +46,34 @@ fn keep_current() {
 
 pub fn step_back() {
   settle()
-  if @history.undo(edit @current) { keep_current() }
+  var plan = @current
+  if not @history.undo(edit plan) { return }
+  switch_to(plan)
+  keep_current()
 }
 
 pub fn step_forward() {
   settle()
-  if @history.redo(edit @current) { keep_current() }
+  var plan = @current
+  if not @history.redo(edit plan) { return }
+  switch_to(plan)
+  keep_current()
 }
 
-pub fn watch(chosen: Reader) {
-  @reader = chosen
-  @upright = if chosen is :balloon { :height } else { :time }
+// The same reader stays selected. If its name has gone, the one that is nearest its seat is.
+fn switch_to(take plan: Plan) {
+  @seat = plan.roster.seat_of(@roster.name(@seat)) else min(@seat, plan.roster.size() - 1)
+  @current = plan
+}
+
+pub fn watch(chosen: Seat) {
+  @seat = chosen
+  @upright = if @reader is :balloon { :height } else { :time }
 }
 
 pub fn stand_on(axis: Axis) { @upright = axis }
 
-pub fn load(sample: Sample) { @current = Plan.starting_from(sample) }
+pub fn load(sample: Sample) { switch_to(Plan.starting_from(sample)) }
 
 pub fn set_size(axis: Axis, size: Length) { @current.brief.archive.size.set(axis, size) }
 
@@ -73,9 +87,9 @@ pub fn set_precision(precision: Precision) { @current.brief.precision = precisio
 
 pub fn set_edges(edges: Edges) { @current.brief.edges = edges }
 
-pub fn move_request(axis: Axis, start: Position) { @current.move_request(axis, start) }
+pub fn move_request(axis: Axis, start: Position) { @current.move_request(@seat, axis, start) }
 
-pub fn resize_request(axis: Axis, length: Length) { @current.resize_request(axis, length) }
+pub fn resize_request(axis: Axis, length: Length) { @current.resize_request(@seat, axis, length) }
 
 pub fn limit_files(count: Limit) { @current.brief.limits.files = count }
 

@@ -1,4 +1,5 @@
 import ../rules/plan { Plan }
+import ../rules/readers { Reader }
 import ../rules/span { Span }
 import ./lit { asked_cells, close_up, fetched_cells }
 
@@ -12,7 +13,7 @@ test "a whole axis has a line between chunks and between files" {
 
 test "a request across the seam lights a block at each end of the cube" {
   plan = Plan.starting_from(:century)
-  scene = scene_for(plan.layout(), plan.request(:pacific), :time)
+  scene = scene_for(plan.layout(), Reader.pacific.request(plan.brief.archive), :time)
   expect scene.fetched.map(block => (block.east.from, block.east.to)) == [(0.0, 0.25), (0.875, 1.0)]
   expect scene.asked.map(block => (block.east.size() * 360.0).round()) == [80.0, 40.0]
 }

@@ -5,13 +5,13 @@ import ./axes { Axis, Request, Shape, shape }
 import ./cost { Cost, cost_of, fitted_request, lies_in }
 import ./layout { Layout }
 import ./limits { Limits }
-import ./readers { Reader }
+import ./roster { Roster, Seat, fixed_count, reader_in }
 import ./span { Length, Position, Span }
 import ./suggest { Brief }
 
-// `chunk`, `per_file` and `own_request` are kept as they were given, and are fitted to the archive
+// `chunk`, `per_file` and her own requests are kept as they were given, and are fitted to the archive
 // when they're used. So dragging one slider to its end and back loses none of the other choices.
-pub data Plan { brief: Brief, chunk: Shape, per_file: Shape, own_request: Request? = none }
+pub data Plan { brief: Brief, chunk: Shape, per_file: Shape, roster: Roster = Roster() }
 pub Plan is Json
 
 table sample_limits(sample: Sample) -> Limits {
@@ -53,56 +53,58 @@ pub fn Plan.adopt(edit self, suggested: Layout) {
   @per_file = suggested.per_file()
 }
 
-pub fn Plan.request(self, reader: Reader) -> Request {
+pub fn Plan.request(self, seat: Seat) -> Request {
+  require seat < @roster.size()
   claim lies_in(result, @brief.archive.size)
-  claim if reader is not :own { result == reader.request(@brief.archive) }
-  claim if reader is :own and @own_request is some(own) and lies_in(own, @brief.archive.size) {
-    result == own
-  }
+  claim if reader_in(seat) is not :own { result == reader_in(seat).request(@brief.archive) }
+  claim if @roster.box(seat) is some(own) and lies_in(own, @brief.archive.size) { result == own }
 
-  if reader is :own and @own_request is some(own) {
-    return fitted_request(own, @brief.archive.size)
-  }
-
-  reader.request(@brief.archive)
+  if @roster.box(seat) is some(own) { return fitted_request(own, @brief.archive.size) }
+  reader_in(seat).request(@brief.archive)
 }
 
-// The curator's own request as she gave it, before it's fitted.
-fn Plan.wish(self) -> Request {
-  claim if @own_request is some(own) { result == own } else { result == @request(:own) }
+// One of the curator's own requests as she gave it, before it's fitted.
+fn Plan.wish(self, seat: Seat) -> Request {
+  require seat < @roster.size()
+  claim if @roster.box(seat) is some(own) { result == own } else { result == @request(seat) }
 
-  @own_request else Reader.own.request(@brief.archive)
+  @roster.box(seat) else reader_in(seat).request(@brief.archive)
 }
 
-pub fn Plan.move_request(edit self, axis: Axis, start: Position) {
-  claim @changes_just(old self, axis, Span { start, length: (old @wish()).at(axis).length })
+pub fn Plan.move_request(edit self, seat: Seat, axis: Axis, start: Position) {
+  require fixed_count <= seat < @roster.size()
+  spec length = (old @wish(seat)).at(axis).length
+  claim @changes_just(old self, seat, axis, Span { start, length })
 
-  @set_own_span(axis, Span { ..@wish().at(axis), start })
+  @set_own_span(seat, axis, Span { ..@wish(seat).at(axis), start })
 }
 
-pub fn Plan.resize_request(edit self, axis: Axis, length: Length) {
-  claim @changes_just(old self, axis, Span { start: (old @wish()).at(axis).start, length })
+pub fn Plan.resize_request(edit self, seat: Seat, axis: Axis, length: Length) {
+  require fixed_count <= seat < @roster.size()
+  spec start = (old @wish(seat)).at(axis).start
+  claim @changes_just(old self, seat, axis, Span { start, length })
 
-  @set_own_span(axis, Span { ..@wish().at(axis), length })
+  @set_own_span(seat, axis, Span { ..@wish(seat).at(axis), length })
 }
 
-// Whether one span of the request is new, and every other choice is still as it was given.
-spec fn Plan.changes_just(self, earlier: Plan, changed: Axis, span: Span) -> Bool {
-  own = @own_request else return false
-  given = earlier.own_request else earlier.request(:own)
-  self == Plan { ..earlier, own_request: own } and every axis: Axis {
-    own.at(axis) == if axis == changed { span } else { given.at(axis) }
-  }
+// Whether one span of one request is new, and every other choice is still as it was given.
+spec fn Plan.changes_just(self, earlier: Plan, seat: Seat, changed: Axis, span: Span) -> Bool {
+  if seat >= @roster.size() or seat >= earlier.roster.size() { return false }
+  own = @roster.box(seat) else return false
+  given = earlier.roster.box(seat) else earlier.request(seat)
+  self == Plan { ..earlier, roster: @roster }
+    and @roster.differs_just_in_box(earlier.roster, seat)
+    and every axis: Axis { own.at(axis) == if axis == changed { span } else { given.at(axis) } }
 }
 
-fn Plan.set_own_span(edit self, axis: Axis, span: Span) {
-  var own = @wish()
+fn Plan.set_own_span(edit self, seat: Seat, axis: Axis, span: Span) {
+  require fixed_count <= seat < @roster.size()
+
+  var own = @wish(seat)
   own.set(axis, span)
-  @own_request = own
+  @roster.set_box(seat, own)
 }
 
-pub fn Plan.cost(self, reader: Reader) -> Cost { cost_of(@layout(), @request(reader)) }
+pub fn Plan.cost(self, seat: Seat) -> Cost { cost_of(@layout(), @request(seat)) }
 
-pub fn Plan.seconds(self, reader: Reader) -> F64 {
-  @brief.connection.seconds(@layout(), @cost(reader))
-}
+pub fn Plan.seconds(self, seat: Seat) -> F64 { @brief.connection.seconds(@layout(), @cost(seat)) }

@@ -10,7 +10,7 @@ import ../rules/span { Run }
 import ../words
 
 pub view Breakdown() {
-  cost = editor.current.cost(editor.reader)
+  cost = editor.current.cost(editor.seat)
   waste = words.percent(cost.wasted_bytes(), cost.fetched_bytes)
 
   <div class="breakdown">

@@ -8,7 +8,7 @@ import widgets/tabs
 import ../documents
 import ../editor
 import ../rules/plan { Plan }
-import ../rules/readers { Reader }
+import ../rules/roster { Seat }
 import ../words
 
 table Paper     | file_name: Str {
@@ -17,13 +17,13 @@ table Paper     | file_name: Str {
 }
 
 // The floats only sort the table. Its cells are written from the exact counts.
-data Row { reader: Reader, chunks: F64, files: F64, asked: F64, fetched: F64, wasted: F64 }
+data Row { seat: Seat, chunks: F64, files: F64, asked: F64, fetched: F64, wasted: F64 }
 Row is fields.Fields
 
-fn row_for(plan: Plan, reader: Reader) -> Row {
-  cost = plan.cost(reader)
+fn row_for(plan: Plan, seat: Seat) -> Row {
+  cost = plan.cost(seat)
   Row {
-    reader,
+    seat,
     chunks: F64(cost.chunks),
     files: F64(cost.files),
     asked: F64(cost.wanted_bytes),
@@ -32,15 +32,15 @@ fn row_for(plan: Plan, reader: Reader) -> Row {
   }
 }
 
-fn cell_text(plan: Plan, reader: Reader, field: Str) -> Text {
-  cost = plan.cost(reader)
+fn cell_text(plan: Plan, seat: Seat, field: Str) -> Text {
+  cost = plan.cost(seat)
   match field {
     "chunks" => words.exact(cost.chunks)
     "files" => words.exact(cost.files)
     "asked" => words.bytes(cost.wanted_bytes)
     "fetched" => words.bytes(cost.fetched_bytes)
     "wasted" => words.bytes(cost.wasted_bytes())
-    else => reader.label
+    else => plan.roster.name(seat)
   }
 }
 
@@ -57,18 +57,18 @@ pub view Specification() {
 
 view ReaderTable() {
   live columns = [
-    data_table.column("reader", "Request"),
+    data_table.column("seat", "Request"),
     data_table.column("chunks", "Chunks", numeric: true),
     data_table.column("files", "Files", numeric: true),
     data_table.column("asked", "Asked for", numeric: true),
     data_table.column("fetched", "Fetched", numeric: true),
     data_table.column("wasted", "Wasted", numeric: true),
   ]
-  live rows = Reader.all.map(reader => row_for(editor.current, reader))
-  live table = data_table.table(@rows, row => row.reader.name, @columns)
+  live rows = editor.roster.seats().map(seat => row_for(editor.current, seat))
+  live table = data_table.table(@rows, row => "{row.seat}", @columns)
 
   <data_table.Table table={@table} label="What each reader fetches">
-    view cell(row, field) { {cell_text(editor.current, row.reader, field)} }
+    view cell(row, field) { {cell_text(editor.current, row.seat, field)} }
   </data_table.Table>
 }
 

@@ -1,7 +1,7 @@
 // A tab for each reader, over the cube.
 import widgets/tabs
 import ../editor
-import ../rules/readers { Reader }
+import ../rules/roster { Seat }
 import ../words
 import ./breakdown { Breakdown }
 import ./cube { Cube }
@@ -13,11 +13,11 @@ pub view Stage() {
       id="readers"
       class="readers"
       aria-label="Readers"
-      items={Reader.all}
-      selected={editor.reader}
+      items={editor.roster.seats()}
+      selected={editor.seat}
       on.select={editor.watch(value)}
     >
-      view label(reader) { <ReaderCard reader={reader}/> }
+      view label(seat) { <ReaderCard seat={seat}/> }
     </tabs.Tabs>
     <tabs.Panel id="readers" class="scene">
       <Cube/>
@@ -27,10 +27,10 @@ pub view Stage() {
   </section>
 }
 
-view ReaderCard(reader: Reader) {
-  cost = editor.current.cost(reader)
+view ReaderCard(seat: Seat) {
+  cost = editor.current.cost(seat)
 
-  <span class="reader-name">{reader.label}</span>
-  <span class="reader-wait">"≈ {words.wait(editor.current.seconds(reader))}"</span>
+  <span class="reader-name">{editor.roster.name(seat)}</span>
+  <span class="reader-wait">"≈ {words.wait(editor.current.seconds(seat))}"</span>
   <span class="reader-waste">"Fetches {words.brief(cost.overfetch())}× its need"</span>
 }

@@ -3,6 +3,7 @@ import test_tabs { BrowserTab, css }
 import ../helpers { enter, open_still }
 import ../rules/axes { Axis, PerAxis, shape }
 import ../rules/plan { Plan }
+import ../rules/roster { Roster }
 import ../rules/span { Span }
 
 test "each reader's tab has its wait and how much it fetches" with test_tabs {
@@ -71,7 +72,12 @@ test "the cube and the bars light what a walk meets, for every span of longitude
     longitude: Span { start: 0, length: 1 },
   }
 
-  var plan = Plan { ..Plan.starting_from(:classroom), chunk: shape(5, 2, 4, 3), own_request: own }
+  var plan = Plan {
+    ..Plan.starting_from(:classroom),
+    chunk: shape(5, 2, 4, 3),
+    roster: Roster(box: own),
+  }
+
   plan.brief.archive.size = shape(13, 5, 11, 7)
   tab = open_still("/?plan={json.encode(plan)}")
   tab.click(css(".reader-name", text: "Your own request"))

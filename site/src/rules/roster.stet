@@ -1,0 +1,89 @@
+// Who reads the archive: the four fixed readers, and then the curator's own requests.
+import json { Json }
+import unicode
+import ./axes { Request }
+import ./readers { Reader }
+
+pub const fixed_count = 4
+pub const most_requests = 6
+pub const most_characters = 40
+
+// A reader's position in the roster, and so among the tabs.
+pub type Seat = Int where it >= 0
+
+fn ends_a_line(character: Char) -> Bool {
+  character is '\n'..='\r' | '\u{85}' | '\u{2028}' | '\u{2029}'
+}
+
+pub type Name = Text
+  where 1 <= it.char_count() <= most_characters
+    and unicode.trim(it) == it
+    and not it.chars.any(ends_a_line)
+
+// `box` is none until it's first changed, and is then as she gave it.
+pub data OwnRequest { name: Name, box: Request? = none }
+
+pub type Roster { pub readonly own: List<OwnRequest> }
+  claim 1 <= @own.size <= most_requests
+
+  // No two readers have the same name.
+  claim every request in @own { not is_fixed_name(request.name) }
+  // allow(slow-guard): The first claim leaves at most six to compare.
+  claim every later in 0..@own.size {
+    every earlier in 0..later { @own[earlier].name != @own[later].name }
+  }
+
+pub Roster is Json
+
+fn is_fixed_name(name: Str) -> Bool {
+  Reader.all.any(reader => reader is not :own and reader.label == name)
+}
+
+pub fn Roster.new(box: Request? = none) -> Roster {
+  Roster { own: [OwnRequest { name: Name(Reader.own.label), box }] }
+}
+
+pub fn Roster.size(self) -> Seat { fixed_count + @own.size }
+
+pub fn Roster.seats(self) -> List<Seat> { List.filled_by(@size(), seat => seat) }
+
+pub table reader_in(seat: Seat) -> Reader {
+  0    => :map
+  1    => :town
+  2    => :pacific
+  3    => :balloon
+  else => :own
+}
+
+pub fn Roster.name(self, seat: Seat) -> Text {
+  require seat < @size()
+
+  if seat < fixed_count { reader_in(seat).label } else { @own[seat - fixed_count].name }
+}
+
+pub fn Roster.seat_of(self, name: Str) -> Seat? {
+  for seat in 0..@size() {
+    if @name(seat) == name { return seat }
+  }
+
+  none
+}
+
+// The box that the curator gave, if it's her request and she has given one.
+pub fn Roster.box(self, seat: Seat) -> Request? {
+  require seat < @size()
+
+  if seat < fixed_count { none } else { @own[seat - fixed_count].box }
+}
+
+pub fn Roster.set_box(edit self, seat: Seat, box: Request) {
+  require fixed_count <= seat < @size()
+
+  @own[seat - fixed_count].box = box
+}
+
+pub spec fn Roster.differs_just_in_box(self, earlier: Roster, seat: Seat) -> Bool {
+  @own.size == earlier.own.size and every i, was in earlier.own {
+    @own[i] == if fixed_count + i == seat { OwnRequest { ..was, box: @own[i].box } } else { was }
+  }
+}
