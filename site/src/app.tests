@@ -81,6 +81,20 @@ test "the page fits a phone, even with petabytes and a request of one's own" {
   expect not tab.overflows_horizontally(css("html"))
 }
 
+test "it fits with ten readers too, whose names are as wide as can be" {
+  set_time_limit(120s)
+  tab = open_still()
+  tab.resize(each(360, 900), 740)
+  tab.type("Archive", "An hourly century at 1 km")
+  for i in 0..5 {
+    tab.click("Add a request")
+    enter(tab, "Name", "{"W".repeat(39)}{i}")
+  }
+
+  expect not tab.overflows_horizontally(css("html"))
+  expect not tab.overflows_horizontally(css(".readers"))
+}
+
 test "the smallest and the largest archives can be shown" {
   set_time_limit(120s)
 

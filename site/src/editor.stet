@@ -91,6 +91,22 @@ pub fn move_request(axis: Axis, start: Position) { @current.move_request(@seat, 
 
 pub fn resize_request(axis: Axis, length: Length) { @current.resize_request(@seat, axis, length) }
 
+pub fn add_request() {
+  box = @request
+  @current.roster.add(box)
+  @seat = @roster.size() - 1
+  settle()
+}
+
+pub fn remove_request() {
+  var plan = @current
+  plan.roster.remove(@seat)
+  switch_to(plan)
+  settle()
+}
+
+pub fn rename_request(typed: Str) { @current.roster.rename(@seat, typed) }
+
 pub fn limit_files(count: Limit) { @current.brief.limits.files = count }
 
 pub fn limit_file_bytes(bytes: Limit) { @current.brief.limits.file_bytes = bytes }

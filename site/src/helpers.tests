@@ -1,4 +1,4 @@
-import test_tabs { BrowserTab, open_tab }
+import test_tabs { BrowserTab, css, open_tab }
 
 // Opens the page with the cube standing still.
 pub fn open_still(address: Str = "/") -> BrowserTab {
@@ -11,3 +11,11 @@ pub fn enter(tab: BrowserTab, field: Str, text: Str) {
   tab.type(field, text)
   tab.press("enter")
 }
+
+pub fn open_month() -> BrowserTab {
+  tab = open_still()
+  tab.type("Archive", "A month, small enough to count")
+  tab
+}
+
+pub fn select(tab: BrowserTab, reader: Str) { tab.click(css(".reader-name", text: reader)) }

@@ -82,6 +82,37 @@ pub fn Roster.set_box(edit self, seat: Seat, box: Request) {
   @own[seat - fixed_count].box = box
 }
 
+pub fn Roster.can_add(self) -> Bool { @own.size < most_requests }
+
+pub fn Roster.add(edit self, box: Request) {
+  require @can_add()
+
+  var number = 2
+  while @seat_of("Request {number}") is not none { number += 1 }
+  @own.push(OwnRequest { name: Name("Request {number}"), box })
+}
+
+pub fn Roster.can_remove(self) -> Bool { @own.size > 1 }
+
+pub fn Roster.remove(edit self, seat: Seat) {
+  require fixed_count <= seat < @size() and @can_remove()
+
+  _ = @own.remove(seat - fixed_count)
+}
+
+pub type BadName = blank | too_long | several_lines | taken
+
+pub fn Roster.rename(edit self, seat: Seat, typed: Str) {
+  require fixed_count <= seat < @size()
+
+  name = unicode.trim(typed)
+  if name.char_count() == 0 { fail BadName.blank }
+  if name.char_count() > most_characters { fail BadName.too_long }
+  if name.chars.any(ends_a_line) { fail BadName.several_lines }
+  if @seat_of(name) is some(holder) and holder != seat { fail BadName.taken }
+  @own[seat - fixed_count].name = Name(name)
+}
+
 pub spec fn Roster.differs_just_in_box(self, earlier: Roster, seat: Seat) -> Bool {
   @own.size == earlier.own.size and every i, was in earlier.own {
     @own[i] == if fixed_count + i == seat { OwnRequest { ..was, box: @own[i].box } } else { was }

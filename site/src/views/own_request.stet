@@ -1,9 +1,65 @@
 // The controls for a request of the curator's own. People count cells from 1 here.
+import icons { Icon }
+import widgets/toasts
 import ../editor
 import ../measures
 import ../rules/axes { Axis }
 import ../rules/cost { last_start }
+import ../rules/roster { BadName, most_characters, most_requests }
 import ./inputs { CountField, LengthSlider }
+
+// Adds a request, and names or removes the one that is selected if it's hers.
+pub view RequestBar() {
+  fn remove() {
+    editor.remove_request()
+    Window.focus("add-request")
+  }
+
+  <div class="request-bar">
+    if editor.reader is :own {
+      <NameField key={editor.seat}/>
+      <button class="ghost small" disabled={not editor.roster.can_remove()} on.click={remove()}>
+        <Icon name={icons.trash_2}/>"Remove"
+      </button>
+    }
+    <small class="end">
+      if editor.roster.can_add() {
+        "A new request starts as a copy of this box."
+      } else {
+        "You can keep up to {most_requests} requests."
+      }
+    </small>
+    <button
+      id="add-request"
+      class="small"
+      disabled={not editor.roster.can_add()}
+      on.click={editor.add_request()}
+    >
+      <Icon name={icons.plus}/>"Add a request"
+    </button>
+  </div>
+}
+
+fn reason(problem: BadName) -> Text {
+  match problem {
+    :blank => "A name can't be blank"
+    :too_long => "A name has at most {most_characters} characters"
+    :several_lines => "A name has to be on one line"
+    :taken => "Another reader has that name"
+  }
+}
+
+view NameField() {
+  live name = editor.roster.name(editor.seat)
+
+  fn enter(typed: Str) {
+    editor.rename_request(typed) catch problem {
+      toasts.show("{reason(problem)}, so it's still “{@name}”.", kind: :warning)
+    }
+  }
+
+  <label>"Name" <input autocomplete="off" value={@name} on.change={enter(value)}/></label>
+}
 
 pub view OwnRequest() {
   <div class="own-request">

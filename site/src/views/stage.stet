@@ -5,13 +5,14 @@ import ../rules/roster { Seat }
 import ../words
 import ./breakdown { Breakdown }
 import ./cube { Cube }
-import ./own_request { OwnRequest }
+import ./own_request { OwnRequest, RequestBar }
 
 pub view Stage() {
   <section class="stage" aria-label="What each reader fetches">
     <tabs.Tabs
       id="readers"
       class="readers"
+      class.many={editor.roster.own.size > 1}
       aria-label="Readers"
       items={editor.roster.seats()}
       selected={editor.seat}
@@ -20,6 +21,7 @@ pub view Stage() {
       view label(seat) { <ReaderCard seat={seat}/> }
     </tabs.Tabs>
     <tabs.Panel id="readers" class="scene">
+      <RequestBar/>
       <Cube/>
       <Breakdown/>
       if editor.reader is :own { <OwnRequest/> }
