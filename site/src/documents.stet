@@ -1,22 +1,26 @@
 // The layout written out, for people and for Zarr.
+import big { Integer }
 import ./measures { dimensions }
 import ./rules/axes { Axis }
 import ./rules/cut { Cut }
 import ./rules/layout { Layout, Precision }
 import ./rules/limits { Limits }
+import ./rules/mix { Bill }
 import ./rules/packing { Kelvin, coldest, hottest, packing_for }
 import ./rules/plan { Plan }
 import ./rules/roster { Seat }
-import ./words { counted, exact }
+import ./words { counted_big, exact }
 
 pub fn specification(plan: Plan) -> Text {
-  sections = [
+  var sections = [
     "LAYOUT SPECIFICATION\nShapes are time × height × latitude × longitude. Nothing is compressed.",
     archive_section(plan),
     chunk_section(plan.layout()),
     file_section(plan),
   ].list() + plan.roster.seats().map(seat => reader_section(plan, seat))
 
+  day = plan.day()
+  if day.requests > 0 { sections.push(mix_section(day)) }
   "{sections.join("\n\n")}\n"
 }
 
@@ -25,8 +29,11 @@ fn section(title: Str, rows: [(Str, Text)]) -> Text {
   "{title}\n{lines.join("\n")}"
 }
 
-fn size(bytes: i128) -> Text {
-  if bytes < 1000 { counted(bytes, "byte") } else { "{exact(bytes)} bytes ({words.bytes(bytes)})" }
+fn size(bytes: i128) -> Text { big_size(Integer.from_i128(bytes)) }
+
+fn big_size(bytes: Integer) -> Text {
+  in_full = counted_big(bytes, "byte")
+  if bytes.sub_int(1000).sign() < 0 { in_full } else { "{in_full} ({words.bytes_big(bytes)})" }
 }
 
 fn kelvins(amount: Kelvin) -> Text { amount.text().without_trailing_zeros() }
@@ -87,18 +94,28 @@ fn file_section(plan: Plan) -> Text {
 }
 
 fn reader_section(plan: Plan, seat: Seat) -> Text {
-  (request, cost) = (plan.request(seat), plan.cost(seat))
+  request = plan.request(seat)
   places = Axis.all.map(axis => measures.place(plan.brief.archive, axis, request.at(axis)))
-  section(plan.roster.name(seat), [
-    ("Covers", places.join("; ")),
-    ("Touches", "{counted(cost.chunks, "chunk")} in {counted(cost.files, "file")}"),
-    ("Asks for", size(cost.wanted_bytes)),
-    ("Fetches", size(cost.fetched_bytes)),
-    (
-      "Wastes",
-      "{size(cost.wasted_bytes())}, {words.percent(cost.wasted_bytes(), cost.fetched_bytes)}",
-    ),
-  ])
+  var rows: List<(Str, Text)> = [("Covers", places.join("; "))]
+  rows.append(cost_rows(Bill {}.plus(plan.cost(seat), 1)))
+  rows.push(("Times a day", exact(plan.roster.times(seat))))
+  section(plan.roster.name(seat), rows)
+}
+
+fn mix_section(day: Bill) -> Text {
+  var rows: List<(Str, Text)> = [("Requests", exact(day.requests))]
+  rows.append(cost_rows(day))
+  section("A day's mix", rows)
+}
+
+fn cost_rows(bill: Bill) -> List<(Str, Text)> {
+  wasted = bill.wasted_bytes()
+  [
+    ("Touches", "{counted_big(bill.chunks, "chunk")} in {counted_big(bill.files, "file")}"),
+    ("Asks for", big_size(bill.wanted_bytes)),
+    ("Fetches", big_size(bill.fetched_bytes)),
+    ("Wastes", "{big_size(wasted)}, {words.percent_big(wasted, bill.fetched_bytes)}"),
+  ]
 }
 
 const little_endian = `{"name": "bytes", "configuration": {"endian": "little"}}`

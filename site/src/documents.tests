@@ -1,12 +1,14 @@
 import json
 import ./rules/archive { Sample }
-import ./rules/axes { shape }
+import ./rules/axes { per_axis, shape }
+import ./rules/mix { Times }
 import ./rules/roster { Roster }
+import ./rules/span { Span }
 
 test "the specification of a small archive matches a count by hand" {
   // There are 5 × 3 × 3 × 4 chunks, of which 4 × 3 × 2 × 3 are full.
   sections = specification(Plan.starting_from(:classroom)).split_text("\n\n").list()
-  expect sections.size == 9
+  expect sections.size == 10
   expect sections[1..5].join("\n") == """
     Archive
       Shape             30 × 3 × 9 × 18
@@ -31,6 +33,7 @@ test "the specification of a small archive matches a count by hand" {
       Asks for          648 bytes
       Fetches           6,720 bytes (6.72 kB)
       Wastes            6,072 bytes (6.07 kB), 90.4%
+      Times a day       1
     """
 }
 
@@ -89,7 +92,86 @@ test "a reader over the seam, of chunks that are stored short, matches a count b
       Asks for          2,160 bytes (2.16 kB)
       Fetches           7,680 bytes (7.68 kB)
       Wastes            5,520 bytes (5.52 kB), 71.9%
+      Times a day       1
     """
+}
+
+fn with_counts(take plan: Plan, counts: [Times]) -> Plan {
+  for seat, times in counts { plan.roster.set_times(seat, times) }
+  plan
+}
+
+fn last_section(plan: Plan) -> Text {
+  specification(plan).trim().split_text("\n\n").list().last() else panic("there are sections")
+}
+
+test "a day's mix is each reader's costs times its count" {
+  month = Plan.starting_from(:classroom)
+  expect last_section(month) == """
+    A day's mix
+      Requests          5
+      Touches           62 chunks in 31 files
+      Asks for          4,368 bytes (4.37 kB)
+      Fetches           34,720 bytes (34.7 kB)
+      Wastes            30,352 bytes (30.4 kB), 87.4%
+    """
+
+  plan = with_counts(month, [10, 3, 0, 2, 1])
+  expect rows(specification(plan), "Times a day") == ["10", "3", "0", "2", "1"]
+  expect last_section(plan) == """
+    A day's mix
+      Requests          16
+      Touches           175 chunks in 60 files
+      Asks for          8,640 bytes (8.64 kB)
+      Fetches           98,000 bytes (98 kB)
+      Wastes            89,360 bytes (89.4 kB), 91.2%
+    """
+}
+
+test "an added request is paid for in full, though it overlaps the others" {
+  var plan = Plan.starting_from(:classroom)
+  plan.roster.add(plan.request(2))
+  plan.resize_request(5, :longitude, 18)
+  expect last_section(with_counts(plan, [10, 3, 0, 2, 1, 4])) == """
+    A day's mix
+      Requests          20
+      Touches           335 chunks in 80 files
+      Asks for          34,560 bytes (34.6 kB)
+      Fetches           187,600 bytes (188 kB)
+      Wastes            153,040 bytes (153 kB), 81.6%
+    """
+}
+
+fn whole_vast_archive() -> Plan {
+  whole = per_axis(_ => Span { start: 0, length: 100_000_000 })
+  var plan = Plan { ..Plan.starting_from(:classroom), roster: Roster(box: whole) }
+  plan.brief.archive.size = shape(100_000_000, 100_000_000, 100_000_000, 100_000_000)
+  plan.brief.precision = :float64
+  plan
+}
+
+test "a day's bytes have every digit, beyond what 128 bits hold" {
+  day = last_section(with_counts(whole_vast_archive(), [0, 0, 0, 0, 1_000_000]))
+  expect rows(day, "Requests") == ["1,000,000"]
+  expect rows(day, "Asks for") == ["800{",000".repeat(12)} bytes (800000000 QB)"]
+  expect rows(day, "Fetches") == ["800,000,040{",000".repeat(10)} bytes (800000040 QB)"]
+  expect rows(day, "Wastes") == ["40{",000".repeat(10)} bytes (40 QB), <0.1%"]
+}
+
+test "so do its chunks and files" {
+  var plan = Plan { ..whole_vast_archive(), chunk: shape(1, 1, 1, 1), per_file: shape(1, 1, 1, 1) }
+  for _ in 0..5 { plan.roster.add(plan.request(4)) }
+  day = last_section(
+    with_counts(plan, List.filled_by(10, seat => Times(if seat < 4 { 0 } else { 1_000_000 })))
+  )
+  expect rows(day, "Touches") == ["600{",000".repeat(12)} chunks in 600{",000".repeat(12)} files"]
+  expect rows(day, "Wastes") == ["0 bytes, 0%"]
+}
+
+test "with every count at 0, each reader has its section and the day has none" {
+  plan = with_counts(whole_vast_archive(), [0, 0, 0, 0, 0])
+  expect last_section(plan).starts_with("Your own request\n")
+  expect rows(specification(plan), "Times a day") == ["0", "0", "0", "0", "0"]
 }
 
 test "Zarr's grid is of files, and its shards hold the chunks" (precision: Precision) {

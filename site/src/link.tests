@@ -40,6 +40,20 @@ test "a link may have one to six requests, with names of up to forty characters"
   expect plan.roster.own.map(request => Text(request.name)) == names
 }
 
+fn counts(fixed: Str, own: Str) -> Text {
+  `,"roster":{"fixed_times":[` + fixed + `],"own":[{"name":"a","times":` + own + "}]}"
+}
+
+test "a link has each reader's count, and an old link's are all 1" {
+  for (members, times) in [
+    (counts("0,2,3,1000000", "5"), [0, 2, 3, 1_000_000, 5]),
+    (Text(moved_request), [1, 1, 1, 1, 1]),
+  ] {
+    plan = decode(month_with(members)) else panic("it's sound")
+    expect plan.mix().map(demand => Int(demand.times)) == times.list()
+  }
+}
+
 test "a link that breaks a rule of the roster is damaged" {
   members = each(
     roster_of([]),
@@ -53,6 +67,13 @@ test "a link that breaks a rule of the roster is damaged" {
     roster_of(["a\u{2028}b"]),
     roster_of(["a".repeat(41)]),
     roster_of(["a"]) + moved_request,
+    counts("1,1,1,1", "-1"),
+    counts("1,1,1,1", "1.5"),
+    counts("1,1,1,1", "1000001"),
+    counts("1,-1,1,1", "1"),
+    counts("1,1,1,1000001", "1"),
+    counts("1,1,1", "1"),
+    counts("1,1,1,1,1", "1"),
   )
   expect decode(month_with(members)) is none
 }

@@ -1,16 +1,29 @@
 // Numbers as people read and type them.
+import big { Integer }
 
 const byte_units: List<Text> = ["B", "kB", "MB", "GB", "TB", "PB", "EB", "ZB", "YB", "RB", "QB"]
 const large_names: List<Text> = ["million", "billion", "trillion"]
 
 // Every digit, as in "1,234,567".
-pub fn exact(number: i128) -> Text {
-  if number < 1000 { return "{number}" }
-  "{exact(number / 1000)},{Int(number % 1000).zero_pad(3)}"
+pub fn exact(number: i128) -> Text { in_threes("{number}") }
+
+pub fn exact_big(number: Integer) -> Text { in_threes("{number}") }
+
+fn in_threes(digits: Str) -> Text {
+  if digits.size <= 3 { return digits }
+  "{in_threes(digits[..digits.size - 3])},{digits[digits.size - 3..]}"
 }
 
-pub fn counted(number: i128, noun: Str) -> Text {
-  if number == 1 { "1 {noun}" } else { "{exact(number)} {noun}s" }
+pub fn counted(number: i128, noun: Str) -> Text { with_noun(exact(number), noun) }
+
+pub fn counted_big(number: Integer, noun: Str) -> Text { with_noun(exact_big(number), noun) }
+
+fn with_noun(number: Str, noun: Str) -> Text {
+  if number == "1" { "1 {noun}" } else { "{number} {noun}s" }
+}
+
+fn nearest_float(number: Integer) -> F64 {
+  number.to_float() else panic("a day's bytes are under 1e42")
 }
 
 // Three significant digits, without trailing zeros.
@@ -30,8 +43,12 @@ fn in_thousands(number: F64, most: Int) -> (Text, Int) {
   (rounded(scaled), times)
 }
 
-pub fn bytes(count: i128) -> Text {
-  (digits, times) = in_thousands(F64(count), byte_units.size - 1)
+pub fn bytes(count: i128) -> Text { with_byte_unit(F64(count)) }
+
+pub fn bytes_big(count: Integer) -> Text { with_byte_unit(nearest_float(count)) }
+
+fn with_byte_unit(count: F64) -> Text {
+  (digits, times) = in_thousands(count, byte_units.size - 1)
   "{digits} {byte_units[times]}"
 }
 
@@ -53,11 +70,17 @@ pub fn wait(seconds: F64) -> Text {
   if days < 730.0 { "{rounded(days)} days" } else { "{brief(days / 365.25)} years" }
 }
 
+pub fn percent(part: i128, whole: i128) -> Text { share(F64(part), F64(whole - part)) }
+
+pub fn percent_big(part: Integer, whole: Integer) -> Text {
+  share(nearest_float(part), nearest_float(whole.sub(part)))
+}
+
 // Rounding never turns a little into none, or nearly all into all.
-pub fn percent(part: i128, whole: i128) -> Text {
-  share = (F64(part) / F64(whole) * 100.0).round_to(1)
-  if share == 0.0 and part > 0 { return "<0.1%" }
-  if share == 100.0 and part < whole { ">99.9%" } else { "{share}%" }
+pub fn share(part: F64, rest: F64) -> Text {
+  hundredths = (part / (part + rest) * 100.0).round_to(1)
+  if hundredths == 0.0 and part > 0.0 { return "<0.1%" }
+  if hundredths == 100.0 and rest > 0.0 { ">99.9%" } else { "{hundredths}%" }
 }
 
 // A size in the largest unit that loses nothing, which `read_bytes` reads back.

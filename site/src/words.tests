@@ -26,6 +26,8 @@ expect percent(0, 5) == "0%"
 expect percent(1, 3) == "33.3%"
 expect percent(1, 100_000) == "<0.1%"
 expect percent(99_999, 100_000) == ">99.9%"
+expect share(1e40, 0.02) == ">99.9%"
+expect share(0.02, 0.0) == "100%"
 
 expect read_count(" 36,525 ") == 36_525
 expect read_count(each("", "-3", "1,5", "2.5", "ten", "99999999999999999999")) is none

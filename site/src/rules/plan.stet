@@ -5,6 +5,7 @@ import ./axes { Axis, Request, Shape, shape }
 import ./cost { Cost, cost_of, fitted_request, lies_in }
 import ./layout { Layout }
 import ./limits { Limits }
+import ./mix { Bill, Demand, days_bill }
 import ./roster { Roster, Seat, fixed_count, reader_in }
 import ./span { Length, Position, Span }
 import ./suggest { Brief }
@@ -108,3 +109,10 @@ fn Plan.set_own_span(edit self, seat: Seat, axis: Axis, span: Span) {
 pub fn Plan.cost(self, seat: Seat) -> Cost { cost_of(@layout(), @request(seat)) }
 
 pub fn Plan.seconds(self, seat: Seat) -> F64 { @brief.connection.seconds(@layout(), @cost(seat)) }
+
+// Each reader's request and count, in the order of their seats.
+pub fn Plan.mix(self) -> List<Demand> {
+  @roster.seats().map(seat => Demand { request: @request(seat), times: @roster.times(seat) })
+}
+
+pub fn Plan.day(self) -> Bill { days_bill(@layout(), @mix()) }

@@ -1,7 +1,8 @@
-// Who reads the archive: the four fixed readers, and then the curator's own requests.
+// Who reads the archive and how often: the four fixed readers, and then the curator's own requests.
 import json { Json }
 import unicode
 import ./axes { Request }
+import ./mix { Times }
 import ./readers { Reader }
 
 pub const fixed_count = 4
@@ -21,9 +22,12 @@ pub type Name = Text
     and not it.chars.any(ends_a_line)
 
 // `box` is none until it's first changed, and is then as she gave it.
-pub data OwnRequest { name: Name, box: Request? = none }
+pub data OwnRequest { name: Name, box: Request? = none, times: Times = 1 }
 
-pub type Roster { pub readonly own: List<OwnRequest> }
+pub type Roster {
+  fixed_times: [Times; fixed_count] = [1; fixed_count],
+  pub readonly own: List<OwnRequest>,
+}
   claim 1 <= @own.size <= most_requests
 
   // No two readers have the same name.
@@ -67,6 +71,18 @@ pub fn Roster.seat_of(self, name: Str) -> Seat? {
   }
 
   none
+}
+
+pub fn Roster.times(self, seat: Seat) -> Times {
+  require seat < @size()
+
+  if seat < fixed_count { @fixed_times[seat] } else { @own[seat - fixed_count].times }
+}
+
+pub fn Roster.set_times(edit self, seat: Seat, times: Times) {
+  require seat < @size()
+
+  if seat < fixed_count { @fixed_times[seat] = times } else { @own[seat - fixed_count].times = times }
 }
 
 // The box that the curator gave, if it's her request and she has given one.
@@ -114,7 +130,7 @@ pub fn Roster.rename(edit self, seat: Seat, typed: Str) {
 }
 
 pub spec fn Roster.differs_just_in_box(self, earlier: Roster, seat: Seat) -> Bool {
-  @own.size == earlier.own.size and every i, was in earlier.own {
+  @fixed_times == earlier.fixed_times and @own.size == earlier.own.size and every i, was in earlier.own {
     @own[i] == if fixed_count + i == seat { OwnRequest { ..was, box: @own[i].box } } else { was }
   }
 }
