@@ -5,6 +5,7 @@ import ./editor
 import ./link
 import ./views/controls { Controls }
 import ./views/masthead { Masthead }
+import ./views/mix { Mix }
 import ./views/specification { Specification }
 import ./views/stage { Stage }
 import ./views/suggestions { Suggestions }
@@ -49,6 +50,7 @@ view Page() {
       <Controls/>
       <div class="results">
         <Suggestions/>
+        <Mix/>
         <Specification/>
       </div>
     </main>

@@ -7,6 +7,7 @@ import ./rules/connection { Connection }
 import ./rules/cut { Edges }
 import ./rules/layout { Layout, Precision }
 import ./rules/limits { Limit }
+import ./rules/mix { Times }
 import ./rules/plan { Plan }
 import ./rules/roster { Seat, reader_in }
 import ./rules/span { Length, Position }
@@ -27,6 +28,7 @@ pub live layout = @current.layout()
 pub live roster = @current.roster
 pub live reader = reader_in(@seat)
 pub live request = @current.request(@seat)
+pub live mix = @current.mix()
 pub live can_undo = @history.can_undo()
 pub live can_redo = @history.can_redo()
 
@@ -106,6 +108,8 @@ pub fn remove_request() {
 }
 
 pub fn rename_request(typed: Str) { @current.roster.rename(@seat, typed) }
+
+pub fn set_times(seat: Seat, times: Times) { @current.roster.set_times(seat, times) }
 
 pub fn limit_files(count: Limit) { @current.brief.limits.files = count }
 

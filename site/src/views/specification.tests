@@ -5,10 +5,10 @@ with test_tabs
 
 test "the table has each reader's costs, and sorts by their values" {
   tab = open_still()
-  expect tab.texts(css("tbody td"))[6..12]
+  expect tab.texts(css("#specification tbody td"))[6..12]
     == ["One town's century", "11", "11", "146 kB", "217 MB", "217 MB"]
   tab.click(role(:button, "Wasted"))
-  expect tab.texts(css("tbody td"))[..6]
+  expect tab.texts(css("#specification tbody td"))[..6]
     == ["A Pacific decade", "12", "8", "105 MB", "237 MB", "131 MB"]
 }
 

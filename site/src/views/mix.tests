@@ -1,0 +1,69 @@
+import test_tabs { BrowserTab, css, open_tab }
+import ../helpers { enter, open_month, open_still, select }
+
+with test_tabs
+
+fn names(tab: BrowserTab) -> List<Text> { tab.texts(css("#mix .name")) }
+
+fn set_counts(tab: BrowserTab, counts: [Int]) {
+  for i, count in counts { enter(tab, "{names(tab)[i]} times a day", "{count}") }
+}
+
+fn counts(tab: BrowserTab) -> List<Text> { names(tab).map(name => tab.value("{name} times a day")) }
+
+test "the month's day and its shares match a count by hand" {
+  tab = open_month()
+  expect counts(tab) == ["1", "1", "1", "1", "1"]
+  expect tab.texts(css("#day dd")) == ["≈ 1.86 s", "34.7 kB", "30.4 kB (87.4%)"]
+  set_counts(tab, [10, 3, 0, 2, 1])
+  expect tab.texts(css("#day dd")) == ["≈ 4.7 s", "98 kB", "89.4 kB (91.2%)"]
+  expect tab.texts(css(".share")) == ["55.3%", "12.8%", "0%", "25.5%", "6.4%"]
+
+  // A reader that never comes still has its tab and its row.
+  expect tab.texts(css("#specification tbody td"))[12] == "A Pacific decade"
+  select(tab, "A Pacific decade")
+  tab.click("Add a request")
+  expect counts(tab) == ["10", "3", "0", "2", "1", "1"]
+  enter(tab, "Longitude length", "18")
+  enter(tab, "Request 2 times a day", "4")
+  expect tab.texts(css("#day dd")) == ["≈ 8.3 s", "188 kB", "153 kB (81.6%)"]
+}
+
+test "a count goes with its request through a new name, the link, a removal and Undo" {
+  tab = open_month()
+  tab.click("Add a request")
+  set_counts(tab, [10, 3, 0, 2, 1, 4])
+  enter(tab, "Name", "El Niño & 50% #1")
+  friend = open_tab(tab.address(), browser: "friend")
+  expect names(friend)[5] == "El Niño & 50% #1"
+  expect counts(friend) == ["10", "3", "0", "2", "1", "4"]
+
+  tab.click("Add a request")
+  select(tab, "El Niño & 50% #1")
+  tab.click("Remove")
+  expect counts(tab)[4..] == ["1", "1"]
+  tab.click("Undo")
+  expect counts(tab)[4..] == ["1", "4", "1"]
+}
+
+test "a count is a whole number from 0 to a million, and each is one step" {
+  tab = open_still()
+  field = "One day's map times a day"
+  enter(tab, field, "1,000,000")
+  enter(tab, field, each("-1", "1.5", "1,000,001", ""))
+  expect tab.is_visible(
+    "{field} takes a whole number from 0 to 1,000,000, so it's still 1,000,000."
+  )
+  expect tab.value(field) == "1,000,000"
+  tab.click("Undo")
+  expect tab.value(field) == "1" and tab.is_disabled("Undo")
+}
+
+test "with every count at 0 the panel asks for one, and a sample resets them" {
+  tab = open_still()
+  set_counts(tab, [0, 0, 0, 0, 0])
+  expect tab.texts(css(".outcome")) == ["Give at least one reader a count above 0."]
+  expect tab.texts(css(".share")) == ["0%", "0%", "0%", "0%", "0%"]
+  tab.type("Archive", "A month, small enough to count")
+  expect counts(tab) == ["1", "1", "1", "1", "1"] and not tab.is_visible(css("#no-counts"))
+}
