@@ -14,7 +14,7 @@ pub const most_lengths = 400
 expect even_lengths(36_000).size <= most_lengths
 
 // If fewer shapes of file than this fit, the choices are narrowed to those that can make one.
-const many_fits = 1000
+pub const many_fits = 1000
 
 // So many chunks to a file along one axis, which then has `files` files of `cells` cells.
 pub data Grouping { per_file: Length, files: F64, cells: F64 }
@@ -43,11 +43,7 @@ pub fn Choices.new(brief: Brief) -> Choices {
   Brief { archive, precision, limits, .. } = brief
   size = archive.size
   (map_time, town_time) = (Reader.map.request(archive).time, Reader.town.request(archive).time)
-
-  // How much padding may stretch an axis. The last factor keeps an exact fit from rounding away.
-  cells = F64(size.time * size.height) * F64(size.latitude * size.longitude)
-  stretch = F64(limits.files) * F64(limits.file_bytes / precision.bytes) / cells * (1.0 + 1e-12)
-
+  stretch = stretch_for(brief)
   fits = tight_fits(size, precision, limits, many_fits)
 
   Choices {
@@ -63,8 +59,15 @@ pub fn Choices.new(brief: Brief) -> Choices {
   }
 }
 
+// How much padding may stretch an axis. The last factor keeps an exact fit from rounding away.
+pub fn stretch_for(brief: Brief) -> F64 {
+  (size, limits) = (brief.archive.size, brief.limits)
+  cells = F64(size.time * size.height) * F64(size.latitude * size.longitude)
+  F64(limits.files) * F64(limits.file_bytes / brief.precision.bytes) / cells * (1.0 + 1e-12)
+}
+
 // Floats round beyond 2^53, so a limit that large is lowered by more than they could be out.
-fn at_most(limit: Int) -> F64 {
+pub fn at_most(limit: Int) -> F64 {
   if limit < 1 << 53 { F64(limit) } else { F64(limit) * (1.0 - 1e-14) }
 }
 

@@ -2,7 +2,7 @@
 // byte to the largest, so if any layout fits, one of that kind does.
 must not panic
 
-import ./axes { Shape, shape }
+import ./axes { Axis, Shape, shape }
 import ./candidates { evened }
 import ./layout { Precision }
 import ./limits { Limits }
@@ -29,6 +29,12 @@ pub type Fit { pub readonly chunk: Shape, for_time: Room }
 // Whether files that are as high and wide could hold `size` steps in chunks of `length`.
 pub fn Fit.takes(self, size: Length, length: Length) -> Bool {
   size.ceil_div(length) <= i128(@for_time.files) * (@for_time.cells_in_a_file / length)
+}
+
+// Whether its files can be `count` along an axis of `size` cells. Only time has a choice.
+pub fn Fit.allows(self, axis: Axis, size: Length, count: Length) -> Bool {
+  fewest = size.ceil_div(@chunk.at(axis))
+  if axis is :time { fewest <= count <= @for_time.files } else { count == fewest }
 }
 
 // Returns up to `most`, of which no two cut height, latitude and longitude in the same way.

@@ -1,0 +1,239 @@
+// Looks for the layout with the shortest day's wait. A region is a bracket of chunk lengths on each
+// axis. The search takes the most hopeful region, and keeps to its better half until one chunk is
+// left, which it tries in every shape of file. Its waits are floats, and offer.stet checks its
+// answer.
+import ./axes { Axis, Shape, per_axis }
+import ./brackets { Bracket, Line }
+import ./candidates { Candidate }
+import ./choices { at_most, many_fits }
+import ./layout { checksum_bytes, index_entry_bytes }
+import ./mix { Demand }
+import ./span { Length }
+import ./suggest { Brief }
+import ./tight_fit { tight_fits }
+
+// A try is about a tenth of a microsecond's work.
+const most_tries = 2_500_000
+
+// The search begins by looking for any gain, and by its last try only for one of this much.
+const last_gain = 0.1
+
+// The longest of strips has to be this much quicker than a square tile.
+const strip_penalty = 0.1
+
+pub fn mix_search(brief: Brief, all: [Demand]) -> Candidate? {
+  mix = all.filter(demand => demand.times > 0)
+  fits = tight_fits(brief.archive.size, brief.precision, brief.limits, many_fits)
+  lines = Axis.all.map(axis => Line(brief, mix, axis, fits))
+  [time, height, latitude, longitude] =
+    lines.filter_map(line => line.bracket(brief)) else return none
+
+  var search = Search {
+    lines,
+    times: mix.map(demand => F64(demand.times)),
+    value_bytes: F64(brief.precision.bytes),
+    files: at_most(brief.limits.files),
+    file_bytes: at_most(brief.limits.file_bytes),
+    delay: brief.connection.fetch_seconds(0.0),
+    byte_seconds: brief.connection.transfer_seconds(1.0),
+  }
+
+  var waiting = Heap<Region>()
+  waiting.push(search.region([time, height, latitude, longitude]), is_more_hopeful)
+  while waiting.pop(is_more_hopeful) is some(first) and search.wants(first.hope) {
+    var region = first
+    while search.wants(region.hope) {
+      axis = widest(region.sides) else {
+        search.try_chunk(region)
+        break
+      }
+
+      var short = copy region.sides, long = copy region.sides
+      short[axis] = region.sides[axis].halves[0]
+      long[axis] = region.sides[axis].halves[1]
+      (one, other) = (search.region(short), search.region(long))
+      (better, worse) = if is_more_hopeful(other, one) { (other, one) } else { (one, other) }
+      if search.wants(worse.hope) { waiting.push(worse, is_more_hopeful) }
+      region = better
+    }
+  }
+
+  search.best
+}
+
+// A bracket for each axis, in their order.
+type Sides = [read Bracket; 4]
+
+// No layout in a region scores less than `hope`. A score is a day's wait times its tile's handicap.
+data Region { sides: Sides, hope: F64 }
+
+fn is_more_hopeful(one: Region, other: Region) -> Bool { one.hope < other.hope }
+
+// The axis whose bracket spans the largest ratio, or none if there's just one chunk.
+fn widest(sides: Sides) -> Int? {
+  var found: Int? = none, most = 1.0
+  for axis, side in sides {
+    ratio = side.longest / side.shortest
+    if ratio > most { (found, most) = (axis, ratio) }
+  }
+
+  found
+}
+
+// A 2 × 1 tile has a quarter of the penalty. One that is as wide as the grid can't be any squarer.
+fn handicap(sides: Sides) -> F64 {
+  [_, _, latitude, longitude] = sides
+  is_tall = latitude.shortest > longitude.longest
+  (narrow, wide) = if is_tall { (longitude, latitude) } else { (latitude, longitude) }
+  if narrow.count == 1.0 { return 1.0 }
+  lack = max(1.0 - narrow.longest / wide.shortest, 0.0)
+  1.0 + strip_penalty * lack * lack
+}
+
+type Search {
+  lines: List<Line>,
+  times: List<F64>,
+  value_bytes: F64,
+  files: F64,
+  file_bytes: F64,
+  delay: F64,
+  byte_seconds: F64,
+  tries: Int = 0,
+  to_beat: F64 = F64.infinity(),
+  best: Candidate? = none,
+}
+
+fn Search.wants(self, hope: F64) -> Bool {
+  @tries < most_tries and hope * (1.0 + last_gain * F64(@tries) / F64(most_tries)) < @to_beat
+}
+
+fn Search.chunk_bytes(self, sides: Sides) -> F64 {
+  sides[0].shortest * sides[1].shortest * sides[2].shortest * sides[3].shortest * @value_bytes
+}
+
+// How many chunks a file with an index has room for.
+fn Search.slots(self, sides: Sides) -> F64 {
+  ((@file_bytes - F64(checksum_bytes)) / (@chunk_bytes(sides) + F64(index_entry_bytes))).floor()
+}
+
+fn chunk_count(sides: Sides) -> F64 {
+  sides[0].count * sides[1].count * sides[2].count * sides[3].count
+}
+
+fn Search.region(edit self, sides: Sides) -> Region {
+  @tries += 6
+  Region { sides, hope: @least_wait(sides, chunk_count(sides) > @files) * handicap(sides) }
+}
+
+// Chunks that are few enough are quickest with a file each. Any others share files with an index.
+fn Search.least_wait(self, sides: Sides, has_index: Bool) -> F64 {
+  [a, b, c, d] = sides
+  (count, slots) = (chunk_count(sides), @slots(sides))
+  padded = a.padded_cells * b.padded_cells * c.padded_cells * d.padded_cells * @value_bytes
+  stored = padded + if has_index { count * F64(index_entry_bytes) } else { 0.0 }
+  if stored > @files * @file_bytes * (1.0 + 1e-12) or @chunk_bytes(sides) > @file_bytes {
+    return F64.infinity()
+  }
+
+  var fetches = 0.0, bytes = 0.0
+  for i, times in @times {
+    chunks = a.chunks[i] * b.chunks[i] * c.chunks[i] * d.chunks[i]
+    fetched = a.cells[i] * b.cells[i] * c.cells[i] * d.cells[i] * @value_bytes
+    fetches += times * chunks
+    bytes += times * fetched
+    if not has_index { continue }
+
+    // A reader fetches the whole index of each file that it touches.
+    entries = max(a.chunks[i], a.per_file) * max(b.chunks[i], b.per_file)
+      * max(c.chunks[i], c.per_file) * max(d.chunks[i], d.per_file)
+    fetches += times * max((chunks / slots).ceil(), fetched / @file_bytes)
+    bytes += times * max(entries, count / @files) * F64(index_entry_bytes)
+  }
+
+  fetches * @delay + bytes * @byte_seconds
+}
+
+// A file whose first few axes have been chosen. `files` and `slots` are what the limits leave for
+// the others, and `touched` is how many files each reader touches in a day along those few.
+data Partial { per_file: [F64; 4], files: F64, slots: F64, touched: List<F64> }
+
+// Time has the most ways to be cut, so it's left to fill whatever room there is.
+const filling_order = [1, 2, 3, 0]
+
+fn Search.try_chunk(edit self, region: Region) {
+  sides = region.sides
+  alone = [1.0; 4]
+  if chunk_count(sides) <= @files { return @keep(sides, alone, region.hope) }
+  whole = Partial { per_file: alone, files: @files, slots: @slots(sides), touched: @times }
+  @try_files(sides, @least_wait(sides, false), whole, filling_order)
+}
+
+// Tries each even way to put the chunks along the first of `axes` into files, from the fewest up.
+fn Search.try_files(edit self, sides: Sides, chunk_wait: F64, partial: Partial, axes: [Int]) {
+  (axis, later) = (axes[0], axes[1..])
+  side = sides[axis]
+  var later_count = 1.0, later_chunks = List.filled(@times.size, 1.0)
+  for other in later {
+    later_count *= sides[other].count
+    for i, chunks in sides[other].chunks { later_chunks[i] *= chunks }
+  }
+
+  @tries += 4
+  file_counts = @lines[axis].file_counts
+  first = file_counts.partition_point(files => files * partial.slots < side.count)
+  for at in first..file_counts.size {
+    files = @lines[axis].file_counts[at]
+    if files > min(partial.files, side.count) or @tries >= most_tries { return }
+    @tries += 1
+    per_file = (side.count / files).ceil()
+    (files_left, slots_left) = ((partial.files / files).floor(), (partial.slots / per_file).floor())
+    if (side.count / per_file).ceil() < files or files_left * slots_left < later_count { continue }
+
+    @tries += 6
+    var next = Partial {
+      per_file: partial.per_file,
+      files: files_left,
+      slots: slots_left,
+      touched: List.filled_by(
+        @times.size,
+        i => partial.touched[i] * @lines[axis].asked[i].blocks(per_file * side.shortest),
+      ),
+    }
+
+    next.per_file[axis] = per_file
+    hope = (chunk_wait + @index_wait(next, later_count, later_chunks)) * handicap(sides)
+    if later.is_empty() {
+      @keep(sides, next.per_file, hope)
+    } else if @wants(hope) {
+      @try_files(sides, chunk_wait, next, later)
+    }
+  }
+}
+
+// The least that a day's indexes can take, if the other axes have so many chunks between them, of
+// which each reader fetches so many. It's exact once there are no other axes.
+fn Search.index_wait(self, partial: Partial, later_count: F64, later_chunks: [F64]) -> F64 {
+  [a, b, c, d] = partial.per_file
+  fewest = (later_count / partial.files).ceil()
+  var fetches = 0.0, bytes = 0.0
+  for i, touched in partial.touched {
+    entries = a * b * c * d * max(fewest, later_chunks[i])
+    fetches += touched * (later_chunks[i] / partial.slots).ceil()
+    bytes += touched * (entries * F64(index_entry_bytes) + F64(checksum_bytes))
+  }
+
+  fetches * @delay + bytes * @byte_seconds
+}
+
+fn Search.keep(edit self, sides: Sides, per_file: [F64; 4], score: F64) {
+  if score >= @to_beat { return }
+  @to_beat = score
+  @best = Candidate {
+    chunk: whole_shape(axis => sides[axis].shortest),
+    per_file: whole_shape(axis => per_file[axis]),
+  }
+}
+
+fn whole_shape(side: fn(Int) -> F64) -> Shape {
+  per_axis(axis => Length(side(Int(axis)).to_int() else panic("a side is a whole number")))
+}
