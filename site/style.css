@@ -35,6 +35,10 @@
 .panel { --background: var(--card); display: grid; grid-template-columns: minmax(0, 1fr); gap: .9rem; padding: 1rem; background: var(--card); border: 1px solid var(--border); border-radius: var(--panel-radius); scroll-margin: .75rem }
 .panel h2 { margin: 0; font-size: 1.1rem }
 
+.figures { display: grid; grid-template-columns: auto 1fr; gap: 0; margin: 0 }
+.figures > * { margin: 0; padding-block: .4rem; border-top: 1px solid var(--border); font-size: inherit }
+.figures dd { font-weight: 600; text-align: end }
+
 input.count { width: 100%; min-width: 0; color: var(--foreground); font-size: var(--font-size); font-variant-numeric: tabular-nums; text-align: end }
 input[type=range] { width: 100%; min-width: 0; margin: 0 }
 

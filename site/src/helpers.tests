@@ -19,3 +19,8 @@ pub fn open_month() -> BrowserTab {
 }
 
 pub fn select(tab: BrowserTab, reader: Str) { tab.click(css(".reader-name", text: reader)) }
+
+pub fn set_counts(tab: BrowserTab, counts: [Int]) {
+  names = tab.texts(css("#mix .name"))
+  for i, count in counts { enter(tab, "{names[i]} times a day", "{count}") }
+}

@@ -31,6 +31,10 @@ pub fn Limits.allow(self, layout: Layout) -> Bool {
   @allow_count(layout) and @allow_size(layout)
 }
 
+pub fn Limits.allow_padded_too(self, layout: Layout) -> Bool {
+  @allow(layout) and @allow(layout.padded())
+}
+
 // The most that could be stored, if every file were full.
 pub fn Limits.capacity(self) -> i128 { i128(@files) * @file_bytes }
 

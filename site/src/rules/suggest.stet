@@ -95,7 +95,7 @@ fn Brief.checked(self, tried: [Candidate]) -> List<Rated> {
   var allowed = List<Rated>()
   for candidate in tried {
     layout = Layout.fitted(@archive.size, candidate.chunk, candidate.per_file, @precision, @edges)
-    if @limits.allow(layout) and @limits.allow(layout.padded()) { allowed.push(@rate(layout)) }
+    if @limits.allow_padded_too(layout) { allowed.push(@rate(layout)) }
   }
 
   allowed

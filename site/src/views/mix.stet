@@ -5,6 +5,7 @@ import ../editor
 import ../rules/mix { most_times }
 import ../rules/roster { Seat }
 import ../words
+import ./best_for_mix { BestForMix }
 import ./inputs { CountField }
 
 live waits = editor.mix.map(demand => demand.seconds(editor.layout, editor.brief.connection))
@@ -22,6 +23,7 @@ pub view Mix() {
           <p class="alert" id="no-counts">"Give at least one reader a count above 0."</p>
         } else {
           <Day/>
+          <BestForMix/>
         }
       </div>
     </div>
@@ -74,7 +76,7 @@ view Day() {
   wasted = day.wasted_bytes()
 
   <h3>"A day with the layout in use"</h3>
-  <dl id="day">
+  <dl id="day" class="figures">
     <dt>"Day's wait"</dt>
     <dd>"≈ {words.wait(@waits.sum())}"</dd>
     <dt>"Fetched"</dt>

@@ -1,13 +1,9 @@
 import test_tabs { BrowserTab, css, open_tab }
-import ../helpers { enter, open_month, open_still, select }
+import ../helpers { enter, open_month, open_still, select, set_counts }
 
 with test_tabs
 
 fn names(tab: BrowserTab) -> List<Text> { tab.texts(css("#mix .name")) }
-
-fn set_counts(tab: BrowserTab, counts: [Int]) {
-  for i, count in counts { enter(tab, "{names(tab)[i]} times a day", "{count}") }
-}
 
 fn counts(tab: BrowserTab) -> List<Text> { names(tab).map(name => tab.value("{name} times a day")) }
 

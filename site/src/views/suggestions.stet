@@ -2,13 +2,14 @@
 import ../editor
 import ../measures
 import ../rules/connection { Connection }
+import ../rules/layout { Layout }
 import ../rules/suggest { Rated, fairest, suggest }
 import ../words
 import ./inputs { BytesField, CountField }
 import ./tradeoff { Tradeoff }
 
 // The search reads only the brief, so it doesn't run again while a chunk is being shaped.
-live suggestions = suggest(editor.brief)
+pub live suggestions = suggest(editor.brief)
 
 pub view Suggestions() {
   <section class="panel" id="suggestions">
@@ -17,7 +18,7 @@ pub view Suggestions() {
       <p>"Flat chunks suit maps and tall ones suit time series. Every dot keeps to your limits."</p>
     </hgroup>
     <LimitFields/>
-    if fairest(@suggestions) is some(fair) { <Chooser fair={fair}/> } else { <NothingFits/> }
+    if fairest(@suggestions) is some(fair) { <Chooser fair={fair}/> } else { <NothingFits id="nothing-fits"/> }
   </section>
 }
 
@@ -97,15 +98,8 @@ view Chooser(fair: Int) {
 view Offer(offer: Rated) {
   layout = offer.layout
 
-  <dl id="offer">
-    <dt>"Chunk"</dt>
-    <dd>{measures.dimensions(layout.chunk())}</dd>
-    <dt>"Chunks in a file"</dt>
-    <dd>{measures.dimensions(layout.per_file())}</dd>
-    <dt>"Files"</dt>
-    <dd>{words.exact(layout.file_count())}</dd>
-    <dt>"Largest file"</dt>
-    <dd>{words.bytes(layout.largest_file_bytes())}</dd>
+  <dl id="offer" class="figures">
+    <ShapeRows layout={layout}/>
     <dt>"One day's map"</dt>
     <dd>"≈ {words.wait(offer.map_seconds)}"</dd>
     <dt>"One town's century"</dt>
@@ -116,10 +110,21 @@ view Offer(offer: Rated) {
   </button>
 }
 
-view NothingFits() {
+pub view ShapeRows(layout: Layout) {
+  <dt>"Chunk"</dt>
+  <dd>{measures.dimensions(layout.chunk())}</dd>
+  <dt>"Chunks in a file"</dt>
+  <dd>{measures.dimensions(layout.per_file())}</dd>
+  <dt>"Files"</dt>
+  <dd>{words.exact(layout.file_count())}</dd>
+  <dt>"Largest file"</dt>
+  <dd>{words.bytes(layout.largest_file_bytes())}</dd>
+}
+
+pub view NothingFits(...p) {
   room = editor.brief.limits.capacity()
 
-  <p class="alert warning" id="nothing-fits">
+  <p class="alert warning" ...>
     if editor.brief.limits.shortfall(editor.layout) is some(missing) {
       "No shape can fit. The limits hold {words.bytes(room)}, which is "
       "{words.bytes(missing)} less than the temperatures take. "

@@ -1,0 +1,94 @@
+import test_tabs { BrowserTab, css, wait }
+import ../helpers { enter, open_month, open_still, select, set_counts }
+
+with test_tabs
+
+const use = "Use this shape for your mix"
+const already_best = "The layout in use is already the best found."
+
+fn offer(tab: BrowserTab) -> List<Text> {
+  wait(200ms)
+  tab.texts(css("#best dd"))
+}
+
+fn shape_in_use(tab: BrowserTab) -> List<Text> {
+  ["chunk", "chunks in a file"].map(field => {
+    ["Time", "Height", "Latitude", "Longitude"].map(axis => tab.value("{axis} {field}")).join(" × ")
+  })
+}
+
+test "soundings get a chunk of every level, which gives what it promised and can be undone" {
+  tab = open_still()
+  set_counts(tab, [1, 0, 0, 500, 0])
+  (before, offered) = (shape_in_use(tab), offer(tab))
+  expect offered[0] == "393 × 17 × 10 × 10" and offered[4..] == ["≈ 63.7 s", "≈ 67.4 min"]
+  expect not tab.is_visible(css("#best small"))
+
+  tab.click(use)
+  expect shape_in_use(tab) == offered[..2]
+  expect tab.texts(css(".totals .figure"))[2..] == offered[2..4]
+  expect tab.texts(css("#day dd"))[0] == offered[4] and tab.count(css(".totals .danger")) == 0
+  expect tab.is_visible(already_best) and offer(tab).is_empty() and tab.is_visible(already_best)
+
+  tab.click("Undo")
+  expect shape_in_use(tab) == before and tab.value("A balloon's year times a day") == "500"
+  expect offer(tab) == offered
+}
+
+test "the fewest files get an offer, and one fewer gets the reason and still the day's figures" {
+  tab = open_still()
+  enter(tab, "Most files", "81")
+  set_counts(tab, [2, 10, 50, 0, 200])
+  expect offer(tab)[..5] == ["4,059 × 1 × 15 × 20", "3 × 17 × 4 × 2", "81", "1.99 GB", "≈ 8.37 min"]
+  expect tab.texts(css("#best small")) == ["The layout in use is over a limit."]
+  day = tab.texts(css("#day dd"))
+
+  // The offer goes at once, since it's over the new limit.
+  enter(tab, "Most files", "80")
+  expect not tab.is_visible(use) and tab.is_visible("Searching…")
+  expect offer(tab).is_empty()
+    and tab.has_text(css("#best"), "No shape can fit. The limits hold 160")
+  expect tab.texts(css("#day dd")) == day and day.size == 3
+}
+
+test "the offer says when the layout in use is over a limit only in Zarr" {
+  tab = open_month()
+  tab.type("Partial chunks", "Stored short")
+  enter(tab, "Largest file allowed", "5 kB")
+  expect offer(tab).size == 6 and tab.count(css(".totals .danger")) == 0
+  expect tab.texts(css("#best small")) == ["The layout in use is over a limit once Zarr pads it."]
+}
+
+test "only a change to the mix or the brief starts another search" {
+  tab = open_month()
+  select(tab, "Your own request")
+  expect offer(tab).size == 6
+  tab.type("Time chunk slider", "2")
+  enter(tab, "Name", "Europe")
+  expect tab.is_visible(use) and tab.texts(css("#best dd"))[5] == tab.texts(css("#day dd"))[0]
+  tab.type("Time length slider", "2")
+  expect not tab.is_visible(use) and offer(tab).size == 6
+}
+
+test "changes that come while it searches leave the answer to the last of them" {
+  tab = open_still()
+  set_counts(tab, [1, 0, 0, 0, 0])
+
+  // A search starts after 100 ms, and in a test it takes 10.
+  for (balloons, gap) in [(7, 95ms), (70, 105ms), (0, 105ms), (500, 0ms)] {
+    enter(tab, "A balloon's year times a day", "{balloons}")
+    wait(gap)
+    expect not tab.is_visible(use)
+  }
+
+  expect offer(tab)[4] == "≈ 63.7 s"
+}
+
+test "no shape is offered while every count is 0" {
+  tab = open_month()
+  expect offer(tab).size == 6
+  set_counts(tab, [0, 0, 0, 0, 0])
+  expect offer(tab).is_empty() and not tab.is_visible(css("#best"))
+  set_counts(tab, [1])
+  expect offer(tab)[4] == "≈ 20 ms"
+}
