@@ -44,7 +44,7 @@ pub view BestForMix() {
         :no_shape => <NothingFits/>
       }
     } else {
-      <p class="muted">"Searching…"</p>
+      <p class="searching muted">"Searching…"</p>
     }
   </div>
 }

@@ -16,14 +16,25 @@ table Paper     | file_name: Str {
   zarr          | "zarr.json"
 }
 
-// The floats only sort the table. Its cells are written from the exact counts.
-data Row { seat: Seat, chunks: F64, files: F64, asked: F64, fetched: F64, wasted: F64 }
+// The floats only sort the table. Its cells are written from the exact counts. `reader` is the
+// seat's one digit, as text, since a column of numbers would be set to the right.
+data Row {
+  seat: Seat,
+  reader: Text,
+  chunks: F64,
+  files: F64,
+  asked: F64,
+  fetched: F64,
+  wasted: F64,
+}
+
 Row is fields.Fields
 
 fn row_for(plan: Plan, seat: Seat) -> Row {
   cost = plan.cost(seat)
   Row {
     seat,
+    reader: "{seat}",
     chunks: F64(cost.chunks),
     files: F64(cost.files),
     asked: F64(cost.wanted_bytes),
@@ -57,7 +68,7 @@ pub view Specification() {
 
 view ReaderTable() {
   live columns = [
-    data_table.column("seat", "Request"),
+    data_table.column("reader", "Request"),
     data_table.column("chunks", "Chunks", numeric: true),
     data_table.column("files", "Files", numeric: true),
     data_table.column("asked", "Asked for", numeric: true),
@@ -65,7 +76,7 @@ view ReaderTable() {
     data_table.column("wasted", "Wasted", numeric: true),
   ]
   live rows = editor.roster.seats().map(seat => row_for(editor.current, seat))
-  live table = data_table.table(@rows, row => "{row.seat}", @columns)
+  live table = data_table.table(@rows, row => row.reader, @columns)
 
   <data_table.Table table={@table} label="What each reader fetches">
     view cell(row, field) { {cell_text(editor.current, row.seat, field)} }

@@ -12,6 +12,16 @@ test "the table has each reader's costs, and sorts by their values" {
     == ["A Pacific decade", "12", "8", "105 MB", "237 MB", "131 MB"]
 }
 
+test "by request, the table is in the order of the tabs" {
+  tab = open_still()
+  tab.click("Add a request")
+  enter(tab, "Name", "Alps")
+  tab.click(role(:button, "Request"))
+  tab.click(role(:button, "Request"))
+  expect tab.texts(css("#specification tbody td:first-child"))
+    == tab.texts(css(".reader-name")).reversed()
+}
+
 test "the download is the document that shows, with petabytes to the byte" {
   tab = open_still()
   tab.type("Archive", "An hourly century at 1 km")
