@@ -18,6 +18,17 @@ pub var current = first_plan()
 var settled = first_plan()
 var history = undo.History<Plan>.new()
 
+// The plan for the readers' table and layout.txt. They're too long to redraw at every move of a
+// slider, so while one is held they catch up several times a second.
+pub var paced = first_plan()
+
+task keep_pace {
+  run while @paced != @current
+
+  await sleep(120ms)
+  @paced = @current
+}
+
 // These two only choose what the cube shows, so they aren't part of the plan.
 pub var seat: Seat = 0
 pub var upright = Axis.time
@@ -36,6 +47,7 @@ fn first_plan() -> Plan { link.read_plan() else Plan.starting_from(:century) }
 
 // Makes all that has changed since the last call into one step for Undo.
 pub fn settle() {
+  @paced = @current
   if @current == @settled { return }
   @history.record(@settled)
   keep_current()
@@ -43,6 +55,7 @@ pub fn settle() {
 
 fn keep_current() {
   @settled = @current
+  @paced = @current
   link.write_plan(@current)
 }
 

@@ -1,4 +1,4 @@
-import test_tabs { BrowserTab, css, open_tab }
+import test_tabs { BrowserTab, css, open_tab, wait }
 import ./helpers { enter, open_still }
 
 with test_tabs
@@ -140,6 +140,22 @@ fn make(tab: BrowserTab, change: Change) {
 }
 
 fn document(tab: BrowserTab) -> List<Text> { tab.texts(css(".paper")) }
+
+test "layout.txt follows a slider that is held, and is right as soon as it's let go" {
+  tab = open_still()
+  tab.point_at("Latitude chunk slider", 90.0, 8.0)
+  tab.pointer_down()
+  for x in [50.0, 150.0, 2.0] {
+    tab.point_at("Latitude chunk slider", x, 8.0)
+    wait(150ms)
+    expect tab.has_text(css(".paper"), "3,650 × 1 × {tab.value("Latitude chunk")} × 45")
+  }
+
+  // It ends where it began, which is no change.
+  tab.point_at("Latitude chunk slider", 116.0, 8.0)
+  tab.pointer_up()
+  expect tab.value("Latitude chunk") == "30" and tab.has_text(css(".paper"), "3,650 × 1 × 30 × 45")
+}
 
 test "however a change is made, the address has it and Undo takes it back" {
   set_time_limit(120s)

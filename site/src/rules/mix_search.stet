@@ -13,7 +13,7 @@ import ./suggest { Brief }
 import ./tight_fit { tight_fits }
 
 // A try is about a tenth of a microsecond's work.
-const most_tries = 2_500_000
+const most_tries = 1_500_000
 
 // The search begins by looking for any gain, and by its last try only for one of this much.
 const last_gain = 0.1

@@ -75,18 +75,18 @@ view ReaderTable() {
     data_table.column("fetched", "Fetched", numeric: true),
     data_table.column("wasted", "Wasted", numeric: true),
   ]
-  live rows = editor.roster.seats().map(seat => row_for(editor.current, seat))
+  live rows = editor.paced.roster.seats().map(seat => row_for(editor.paced, seat))
   live table = data_table.table(@rows, row => row.reader, @columns)
 
   <data_table.Table table={@table} label="What each reader fetches">
-    view cell(row, field) { {cell_text(editor.current, row.seat, field)} }
+    view cell(row, field) { {cell_text(editor.paced, row.seat, field)} }
   </data_table.Table>
 }
 
 view Papers() {
   var paper = Paper.specification
   live text = match @paper {
-    :specification => documents.specification(editor.current)
+    :specification => documents.specification(editor.paced)
     :zarr => documents.zarr_metadata(editor.layout)
   }
 
