@@ -32,7 +32,6 @@ pub data Bracket {
   longest: F64,
   count: F64,
   padded_cells: F64,
-  per_file: F64,
   chunks: List<F64>,
   cells: List<F64>,
   halves: List<Bracket> = [],
@@ -45,7 +44,8 @@ pub fn Line.new(brief: Brief, mix: [Demand], axis: Axis, fits: [Fit]) -> Line {
   size = brief.archive.size.at(axis)
   var counts = even_lengths(size).map(length => size.ceil_div(length))
   if fits.size < many_fits {
-    counts.retain(count => fits.any(fit => fit.allows(axis, size, count)))
+    ranges = fits.map(fit => fit.files_along(axis, size))
+    counts.retain(count => ranges.any(((fewest, most)) => fewest <= count <= most))
   }
 
   Line {
@@ -109,7 +109,6 @@ fn Line.bracket_of(self, lengths: [F64]) -> Bracket {
     longest,
     count: long.count,
     padded_cells: min(short.padded_cells, long.padded_cells),
-    per_file: long.per_file,
     chunks: List.filled_by(@asked.size, i => min(short.chunks[i], long.chunks[i])),
     cells: List.filled_by(@asked.size, i => min(short.cells[i], long.cells[i])),
     halves: [short, long],
@@ -123,13 +122,5 @@ fn Line.exactly(self, length: F64) -> Bracket {
     chunks[i] * length - if @ends_short(@asked[i], length) { count * length - @size } else { 0.0 }
   })
 
-  Bracket {
-    shortest: length,
-    longest: length,
-    count,
-    padded_cells: count * length,
-    per_file: (count / @file_counts[@file_counts.size - 1]).ceil(),
-    chunks,
-    cells,
-  }
+  Bracket { shortest: length, longest: length, count, padded_cells: count * length, chunks, cells }
 }

@@ -29,7 +29,7 @@ type Side = Int where 1 <= it <= 90
 fn expect_least_of_halves(bracket: Bracket) {
   for half in bracket.halves {
     expect bracket.shortest <= half.shortest and half.longest <= bracket.longest
-    expect bracket.count <= half.count and bracket.per_file <= half.per_file
+    expect bracket.count <= half.count
     expect bracket.padded_cells <= half.padded_cells
     expect bracket.chunks[0] <= half.chunks[0] and bracket.cells[0] <= half.cells[0]
     expect_least_of_halves(half)

@@ -5,12 +5,12 @@
 import ./axes { Axis, Shape, per_axis }
 import ./brackets { Bracket, Line }
 import ./candidates { Candidate }
-import ./choices { at_most, many_fits }
+import ./choices { at_most, many_fits, stretch_for }
 import ./layout { checksum_bytes, index_entry_bytes }
 import ./mix { Demand }
 import ./span { Length }
 import ./suggest { Brief }
-import ./tight_fit { tight_fits }
+import ./tight_fit { Fit, tight_fits }
 
 // A try is about a tenth of a microsecond's work.
 const most_tries = 1_500_000
@@ -36,6 +36,7 @@ pub fn mix_search(brief: Brief, all: [Demand]) -> Candidate? {
     file_bytes: at_most(brief.limits.file_bytes),
     delay: brief.connection.fetch_seconds(0.0),
     byte_seconds: brief.connection.transfer_seconds(1.0),
+    least_share: least_share(brief, mix, fits),
   }
 
   var waiting = Heap<Region>()
@@ -59,6 +60,25 @@ pub fn mix_search(brief: Brief, all: [Demand]) -> Candidate? {
   }
 
   search.best
+}
+
+// A reader fetches the whole index of each file that it touches. If few shapes of file fit, this is
+// the least share of all the indexes that a day's readers can fetch between them.
+fn least_share(brief: Brief, mix: [Demand], fits: [Fit]) -> F64 {
+  if fits.size >= many_fits { return 0.0 }
+  stretch = stretch_for(brief)
+  shares = fits.map(fit => mix.sum(demand => {
+    var share = F64(demand.times)
+    for axis in Axis.all {
+      size = brief.archive.size.at(axis)
+      (_, most_files) = fit.files_along(axis, size)
+      share *= max(F64(demand.request.at(axis).length) / F64(size) / stretch, 1.0 / F64(most_files))
+    }
+
+    share
+  }))
+
+  shares.min() else panic("there are brackets only if a shape fits")
 }
 
 // A bracket for each axis, in their order.
@@ -98,6 +118,7 @@ type Search {
   file_bytes: F64,
   delay: F64,
   byte_seconds: F64,
+  least_share: F64,
   tries: Int = 0,
   to_beat: F64 = F64.infinity(),
   best: Candidate? = none,
@@ -135,19 +156,19 @@ fn Search.least_wait(self, sides: Sides, has_index: Bool) -> F64 {
     return F64.infinity()
   }
 
-  var fetches = 0.0, bytes = 0.0
+  var fetches = 0.0, bytes = 0.0, entries = 0.0
   for i, times in @times {
     chunks = a.chunks[i] * b.chunks[i] * c.chunks[i] * d.chunks[i]
     fetched = a.cells[i] * b.cells[i] * c.cells[i] * d.cells[i] * @value_bytes
     fetches += times * chunks
     bytes += times * fetched
     if not has_index { continue }
-
-    // A reader fetches the whole index of each file that it touches.
-    entries = max(a.chunks[i], a.per_file) * max(b.chunks[i], b.per_file)
-      * max(c.chunks[i], c.per_file) * max(d.chunks[i], d.per_file)
     fetches += times * max((chunks / slots).ceil(), fetched / @file_bytes)
-    bytes += times * max(entries, count / @files) * F64(index_entry_bytes)
+    entries += times * max(chunks, count / @files)
+  }
+
+  if has_index {
+    bytes += max(entries, count * @least_share) * F64(index_entry_bytes)
   }
 
   fetches * @delay + bytes * @byte_seconds

@@ -86,6 +86,20 @@ test "a short last chunk is put to use for the latest days" {
   expect period > 1000 and 8 <= 36_525 % period <= 10
 }
 
+test "where few shapes of file fit, vast indexes don't use up the search's tries" {
+  var plan = plan_for(:kilometer, 339, 460_000_000_000_000, [12, 18_127, 27, 57_734, 40_872])
+  plan.brief = Brief { ..plan.brief, precision: :int16, connection: :home }
+  plan.roster.set_box(4, PerAxis {
+    ..box((438_102, 14), (51, 20), (20_826, 21_939)),
+    height: Span { start: 68, length: 1 },
+  })
+
+  known = layout_of(plan.brief, shape(8855, 1, 8, 319), shape(33, 137, 2250, 1))
+  expect plan.brief.limits.allow(known)
+  best = best_for(plan.brief, plan.mix())
+  expect days_seconds(best, :home, plan.mix()) <= 1.15 * days_seconds(known, :home, plan.mix())
+}
+
 type Few = Int where 1 <= it <= 5
 type Percent = Int where 0 <= it <= 100
 

@@ -31,10 +31,10 @@ pub fn Fit.takes(self, size: Length, length: Length) -> Bool {
   size.ceil_div(length) <= i128(@for_time.files) * (@for_time.cells_in_a_file / length)
 }
 
-// Whether its files can be `count` along an axis of `size` cells. Only time has a choice.
-pub fn Fit.allows(self, axis: Axis, size: Length, count: Length) -> Bool {
+// The fewest and the most files that it can have along an axis. Only time has a choice.
+pub fn Fit.files_along(self, axis: Axis, size: Length) -> (Int, Int) {
   fewest = size.ceil_div(@chunk.at(axis))
-  if axis is :time { fewest <= count <= @for_time.files } else { count == fewest }
+  (fewest, if axis is :time { @for_time.files } else { fewest })
 }
 
 // Returns up to `most`, of which no two cut height, latitude and longitude in the same way.
