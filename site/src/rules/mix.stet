@@ -1,8 +1,9 @@
-// What a day's requests cost. Each is paid for in full each time, since nothing is cached or shared.
+// What a day's requests cost. Each is paid for in full each time, since nothing is cached or
+// shared.
 import big { Integer }
-import ./axes { Request }
+import ./axes { Request, Shape }
 import ./connection { Connection }
-import ./cost { Cost, cost_of }
+import ./cost { Cost, cost_of, fits }
 import ./layout { Layout }
 
 pub const most_times = 1_000_000
@@ -31,18 +32,57 @@ pub fn Bill.plus(self, cost: Cost, times: Times) -> Bill {
   }
 }
 
-pub fn Bill.wasted_bytes(self) -> Integer { @fetched_bytes.sub(@wanted_bytes) }
+pub fn Bill.wasted_bytes(self) -> Integer {
+  claim @wanted_bytes.value() + result.value() == @fetched_bytes.value()
+
+  @fetched_bytes.sub(@wanted_bytes)
+}
+
+pub fn lies_within(mix: [Demand], size: Shape) -> Bool {
+  mix.all(demand => fits(demand.request, size))
+}
+
+type Figure = chunks | files | wanted_bytes | fetched_bytes
+
+// One figure of a reader's cost, times its count. A sum needs an answer even where it doesn't fit.
+spec fn Demand.daily(self, layout: Layout, figure: Figure) -> Int {
+  if not fits(@request, layout.size()) { return 0 }
+  cost = cost_of(layout, @request)
+  match figure {
+    :chunks => @times * cost.chunks
+    :files => @times * cost.files
+    :wanted_bytes => @times * cost.wanted_bytes
+    :fetched_bytes => @times * cost.fetched_bytes
+  }
+}
 
 pub fn days_bill(layout: Layout, mix: [Demand]) -> Bill {
+  require lies_within(mix, layout.size())
+  claim result.requests == mix.sum(demand => demand.times)
+  claim result.chunks.value() == mix.sum(demand => demand.daily(layout, :chunks))
+  claim result.files.value() == mix.sum(demand => demand.daily(layout, :files))
+  claim result.wanted_bytes.value() == mix.sum(demand => demand.daily(layout, :wanted_bytes))
+  claim result.fetched_bytes.value() == mix.sum(demand => demand.daily(layout, :fetched_bytes))
+
+  // A day never asks for more than it fetches, and it fetches something unless nobody comes.
+  claim result.requests <= result.wanted_bytes.value() <= result.fetched_bytes.value()
+
   var bill = Bill {}
-  for demand in mix { bill = bill.plus(cost_of(layout, demand.request), demand.times) }
+  for demand in mix {
+    bill = bill.plus(cost_of(layout, demand.request), demand.times)
+  }
+
   bill
 }
 
 pub fn Demand.seconds(self, layout: Layout, connection: Connection) -> F64 {
+  require fits(@request, layout.size())
+
   F64(@times) * connection.seconds(layout, cost_of(layout, @request))
 }
 
 pub fn days_seconds(layout: Layout, connection: Connection, mix: [Demand]) -> F64 {
+  require lies_within(mix, layout.size())
+
   mix.sum(demand => demand.seconds(layout, connection))
 }

@@ -2,7 +2,7 @@
 // axis. The search takes the most hopeful region, and keeps to its better half until one chunk is
 // left, which it tries in every shape of file. Its waits are floats, and offer.stet checks its
 // answer.
-import ./axes { Axis, Shape, per_axis }
+import ./axes { Axis, Shape, shape }
 import ./brackets { Bracket, Line }
 import ./candidates { Candidate }
 import ./choices { at_most, many_fits, stretch_for }
@@ -250,11 +250,12 @@ fn Search.keep(edit self, sides: Sides, per_file: [F64; 4], score: F64) {
   if score >= @to_beat { return }
   @to_beat = score
   @best = Candidate {
-    chunk: whole_shape(axis => sides[axis].shortest),
-    per_file: whole_shape(axis => per_file[axis]),
+    chunk: whole_shape(sides.map(side => side.shortest)),
+    per_file: whole_shape(per_file),
   }
 }
 
-fn whole_shape(side: fn(Int) -> F64) -> Shape {
-  per_axis(axis => Length(side(Int(axis)).to_int() else panic("a side is a whole number")))
+fn whole_shape(sides: [F64]) -> Shape {
+  lengths = sides.map(side => Length(side.to_int() else panic("a side is a whole number")))
+  shape(lengths[0], lengths[1], lengths[2], lengths[3])
 }

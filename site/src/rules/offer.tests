@@ -55,7 +55,8 @@ test "a quicker layout in use doesn't count if it's over a limit only once it's 
   plan.brief.limits = Limits { files: 1, file_bytes: 112_788 }
   plan.chunk = shape(29, 3, 9, 18)
   plan.per_file = shape(2, 1, 1, 1)
-  slower = Offer { layout: plan.layout(), seconds: 1000.0 }
+  whole = Plan { ..plan, chunk: shape(30, 3, 9, 18) }
+  slower = Offer { layout: whole.layout(), seconds: 1000.0 }
   expect advise(plan.brief, plan.mix(), slower, plan.layout()) is :already_best
   expect advise(plan.brief, plan.mix(), none, plan.layout()) is :already_best
   plan.brief.limits.file_bytes -= 1

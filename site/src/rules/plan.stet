@@ -10,8 +10,9 @@ import ./roster { Roster, Seat, fixed_count, reader_in }
 import ./span { Length, Position, Span }
 import ./suggest { Brief }
 
-// `chunk`, `per_file` and her own requests are kept as they were given, and are fitted to the archive
-// when they're used. So dragging one slider to its end and back loses none of the other choices.
+// `chunk`, `per_file` and her own requests are kept as they were given, and are fitted to the
+// archive when they're used. So dragging one slider to its end and back loses none of the other
+// choices.
 pub data Plan { brief: Brief, chunk: Shape, per_file: Shape, roster: Roster = Roster() }
 pub Plan is Json
 
@@ -95,7 +96,9 @@ spec fn Plan.changes_just(self, earlier: Plan, seat: Seat, changed: Axis, span: 
   given = earlier.roster.box(seat) else earlier.request(seat)
   self == Plan { ..earlier, roster: @roster }
     and @roster.differs_just_in_box(earlier.roster, seat)
-    and every axis: Axis { own.at(axis) == if axis == changed { span } else { given.at(axis) } }
+    and every axis: Axis {
+      own.at(axis) == if axis == changed { span } else { given.at(axis) }
+    }
 }
 
 fn Plan.set_own_span(edit self, seat: Seat, axis: Axis, span: Span) {
@@ -112,6 +115,11 @@ pub fn Plan.seconds(self, seat: Seat) -> F64 { @brief.connection.seconds(@layout
 
 // Each reader's request and count, in the order of their seats.
 pub fn Plan.mix(self) -> List<Demand> {
+  claim result.size == @roster.size()
+  claim every seat, demand in result {
+    demand.request == @request(seat) and demand.times == @roster.times(seat)
+  }
+
   @roster.seats().map(seat => Demand { request: @request(seat), times: @roster.times(seat) })
 }
 

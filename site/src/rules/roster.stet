@@ -66,6 +66,11 @@ pub fn Roster.name(self, seat: Seat) -> Text {
 }
 
 pub fn Roster.seat_of(self, name: Str) -> Seat? {
+  claim if result is some(seat) { seat < @size() and @name(seat) == name }
+  claim if result is none {
+    not is_fixed_name(name) and every request in @own { request.name != name }
+  }
+
   for seat in 0..@size() {
     if @name(seat) == name { return seat }
   }
@@ -81,8 +86,17 @@ pub fn Roster.times(self, seat: Seat) -> Times {
 
 pub fn Roster.set_times(edit self, seat: Seat, times: Times) {
   require seat < @size()
+  claim @size() == old @size() and every other in 0..@size() {
+    @times(other) == (if other == seat { times } else { (old self).times(other) })
+      and @name(other) == (old self).name(other)
+      and @box(other) == (old self).box(other)
+  }
 
-  if seat < fixed_count { @fixed_times[seat] = times } else { @own[seat - fixed_count].times = times }
+  if seat < fixed_count {
+    @fixed_times[seat] = times
+  } else {
+    @own[seat - fixed_count].times = times
+  }
 }
 
 // The box that the curator gave, if it's her request and she has given one.
@@ -102,6 +116,9 @@ pub fn Roster.can_add(self) -> Bool { @own.size < most_requests }
 
 pub fn Roster.add(edit self, box: Request) {
   require @can_add()
+  claim @fixed_times == old @fixed_times and @own.size == old @own.size + 1
+  claim every i, was in old @own { @own[i] == was }
+  claim @box(old @size()) == box and @times(old @size()) == 1
 
   var number = 2
   while @seat_of("Request {number}") is not none { number += 1 }
@@ -112,6 +129,10 @@ pub fn Roster.can_remove(self) -> Bool { @own.size > 1 }
 
 pub fn Roster.remove(edit self, seat: Seat) {
   require fixed_count <= seat < @size() and @can_remove()
+  claim @fixed_times == old @fixed_times and @own.size == old @own.size - 1
+  claim every i, kept in @own {
+    kept == (old @own)[if fixed_count + i < seat { i } else { i + 1 }]
+  }
 
   _ = @own.remove(seat - fixed_count)
 }
@@ -120,6 +141,12 @@ pub type BadName = blank | too_long | several_lines | taken
 
 pub fn Roster.rename(edit self, seat: Seat, typed: Str) {
   require fixed_count <= seat < @size()
+  claim if fails { self == old self }
+  claim @fixed_times == old @fixed_times and @own.size == old @own.size
+  claim if succeeds { @name(seat) == unicode.trim(typed) }
+  claim every i, was in old @own {
+    @own[i] == if fixed_count + i == seat { OwnRequest { ..was, name: @own[i].name } } else { was }
+  }
 
   name = unicode.trim(typed)
   if name.char_count() == 0 { fail BadName.blank }
@@ -130,7 +157,9 @@ pub fn Roster.rename(edit self, seat: Seat, typed: Str) {
 }
 
 pub spec fn Roster.differs_just_in_box(self, earlier: Roster, seat: Seat) -> Bool {
-  @fixed_times == earlier.fixed_times and @own.size == earlier.own.size and every i, was in earlier.own {
-    @own[i] == if fixed_count + i == seat { OwnRequest { ..was, box: @own[i].box } } else { was }
-  }
+  @fixed_times == earlier.fixed_times
+    and @own.size == earlier.own.size
+    and every i, was in earlier.own {
+      @own[i] == if fixed_count + i == seat { OwnRequest { ..was, box: @own[i].box } } else { was }
+    }
 }

@@ -23,7 +23,7 @@ pub data Brief {
   connection: Connection,
 }
 
-pub spec fn Brief.is_stored_by(self, layout: Layout) -> Bool {
+pub fn Brief.is_stored_by(self, layout: Layout) -> Bool {
   layout.size() == @archive.size and layout.precision == @precision and layout.edges == @edges
 }
 

@@ -3,10 +3,13 @@ import widgets/toasts
 import ../rules/span { Length }
 import ../words
 
-// A whole number from `least` to `most`. Anything else is refused, and the field goes back to what it had.
+// A whole number from `least` to `most`. Anything else is refused, and the field goes back to what
+// it had.
 pub view CountField(name: Str, count: Int, most: Int, least: Int = 1, on.pick: Int) {
   fn enter(typed: Str) {
-    if words.read_count(typed) is some(number) and least <= number <= most { return on.pick(number) }
+    if words.read_count(typed) is some(number) and least <= number <= most {
+      return on.pick(number)
+    }
 
     range = "from {least} to {words.exact(most)}"
     toasts.show(

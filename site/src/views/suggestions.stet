@@ -18,7 +18,11 @@ pub view Suggestions() {
       <p>"Flat chunks suit maps and tall ones suit time series. Every dot keeps to your limits."</p>
     </hgroup>
     <LimitFields/>
-    if fairest(@suggestions) is some(fair) { <Chooser fair={fair}/> } else { <NothingFits id="nothing-fits"/> }
+    if fairest(@suggestions) is some(fair) {
+      <Chooser fair={fair}/>
+    } else {
+      <NothingFits id="nothing-fits"/>
+    }
   </section>
 }
 
