@@ -1,5 +1,5 @@
 import test_tabs { css, open_tab }
-import ./helpers { enter, open_still }
+import ./helpers { enter, open_month, open_still }
 
 with test_tabs
 
@@ -108,6 +108,13 @@ test "the smallest and the largest archives can be shown" {
   }
 
   expect tab.texts(css(".totals .figure"))[0] == stored
+}
+
+test "random use never breaks a page that has ten readers" {
+  set_time_limit(120s)
+  tab = open_month()
+  for _ in 0..5 { tab.click("Add a request") }
+  tab.run_random_steps(60)
 }
 
 test "random use never breaks the page" {

@@ -1,5 +1,10 @@
-import test_tabs { BrowserTab, css, open_tab }
+import json
+import test_tabs { BrowserTab, css, open_tab, wait }
 import ../helpers { enter, open_month, open_still, select, set_counts }
+import ../rules/axes { per_axis, shape }
+import ../rules/plan { Plan }
+import ../rules/roster { Roster }
+import ../rules/span { Span }
 
 with test_tabs
 
@@ -62,4 +67,19 @@ test "with every count at 0 the panel asks for one, and a sample resets them" {
   expect tab.texts(css(".share")) == ["0%", "0%", "0%", "0%", "0%"]
   tab.type("Archive", "A month, small enough to count")
   expect counts(tab) == ["1", "1", "1", "1", "1"] and not tab.is_visible(css("#no-counts"))
+}
+
+test "a million readings of the vastest archive are shown" {
+  set_time_limit(120s)
+  whole = per_axis(_ => Span { start: 0, length: 100_000_000 })
+  var plan = Plan { ..Plan.starting_from(:classroom), roster: Roster(box: whole) }
+  plan.brief.archive.size = shape(100_000_000, 100_000_000, 100_000_000, 100_000_000)
+  plan.brief.precision = :float64
+  tab = open_still("/?plan={json.encode(plan)}")
+  set_counts(tab, [0, 0, 0, 0, 1_000_000])
+  wait(200ms)
+  expect tab.texts(css("#day dd"))[1..] == ["800000040 QB", "40 QB (<0.1%)"]
+  expect tab.texts(css(".share")) == ["0%", "0%", "0%", "0%", "100%"]
+  expect tab.has_text(css(".paper"), "800{",000".repeat(12)} bytes")
+  expect tab.has_text(css("#best"), "No shape can fit.")
 }
