@@ -6,10 +6,11 @@ time series. This page shows what each shape costs, and finds better ones.
 
 1. Choose an archive, from 58 kB to 311 PB, or type its dimensions.
 2. Set the chunk's shape, the chunks in a file and the precision.
-3. Pick a reader, such as one day's map, or make a request of your own. The cube lights the chunks
+3. Pick a reader, such as one day's map, or make requests of your own. The cube lights the chunks
    that it fetches. Drag the cube, or use the arrow keys, to turn it.
 4. Set limits on the count and size of files, and slide along the suggested shapes.
-5. Copy or download the specification, or a `zarr.json`. The page's address holds the whole plan.
+5. Say how many times a day each reader comes, and use the best shape for that mix.
+6. Copy or download the specification, or a `zarr.json`. The page's address holds the whole plan.
 
 It's written in Stet, whose pages are experimental, and it has no server. It has been tried only in
 Chromium. These commands need Node 22.15 or later, and some tests need Chromium.
@@ -44,9 +45,10 @@ the chunk where it began. The same is proved for files.
 says, that the map is the whole surface for one day, and that the town is one cell for the last 100
 years, as far as the record runs. It's also proved that the town's cell holds Nairobi and the
 balloon's holds Lindenberg, that the balloon has every level, that the Pacific crosses the seam, and
-that only longitude wraps. Your own request is proved to be left alone if it fits, and changing one
-of its fields to keep the others as you gave them. Which day the map shows, the places' coordinates,
-the Pacific's edges and how long the other readers' records run are only tested.
+that only longitude wraps. Each request of your own is proved to be left alone if it fits, and
+changing one of its fields to keep every other choice as you gave it. Which day the map shows, the
+places' coordinates, the Pacific's edges and how long the other readers' records run are only
+tested.
 
 **The cube and the bars light just the chunks that are counted.** It's proved that the cells chosen
 for lighting are those of the counted chunks, each once, and likewise for the cells that were asked
@@ -67,7 +69,24 @@ drawn layout just fits. On a grid larger than the 1 km sample's, the search may 
 
 **The fairest shape is nearly the quickest, even when the limits are full.** This is only tested:
 its slower reader waits at most a quarter longer than on a drawn square layout that just fits, or on
-any square layout of a tiny archive. "How near the search comes" has the measurements.
+any square layout of a tiny archive. "How near the suggestions come" has the figures.
+
+**A day's figures are exact, at any size.** They're integers with no limit. It's proved that the mix
+has each reader's request and count, and that the day's chunks, files and bytes are the sum of each
+reader's, times its count. Writing them out, the day's wait and the shares of it are only tested.
+
+**The offer for your mix keeps to the limits, and no dot beats it.** The search's answer is checked
+on every call. It's proved that what is offered stores the whole archive within both limits, also
+once Zarr pads it, and that by the page's estimate it's no slower than any dot, or than a layout in
+use that keeps to those limits. It's also proved that "already the best found" is said only of such
+a layout that no dot beats, that it's said once the offer is in use, and that a search ends in an
+offer or that message whenever there's a dot. That the search finds a quick shape is only tested,
+and so is that the panel never shows the answer to an earlier mix.
+
+**There are one to six requests of your own, and no two readers share a name.** That's proved of
+every change, and checked when a link is read, as a name's form and a count's range are. It's also
+proved that adding, removing or renaming a request, or setting a count, leaves the other readers as
+they were. Which "Request N" is chosen, and which reader is then selected, are only tested.
 
 **"No shape can fit" means that none exists.** The page says so when the temperatures alone take
 more than the limits hold. It's proved that no choice of chunks, files or edges then keeps to the
@@ -107,11 +126,14 @@ rest of the drawings, links and undo. What you type, and the plan in a link, are
 - "Best for your mix" offers the shape with the shortest day's wait that the search finds. It keeps
   to both limits, also once Zarr pads it. It's never slower than a dot, or than a layout in use that
   keeps to those limits. If that layout is as quick, the panel says that it's the best found.
+- The search runs in a worker, a tenth of a second after the last change, and the panel says
+  "Searching…" until it's done. While a slider is held, the readers' table and `layout.txt` catch up
+  about eight times a second, which keeps it smooth with ten readers.
 - Requests, names and counts are kept in the link, and each change is one step of Undo. A link from
   before there was a mix opens with its one request, and every count at 1. A link that breaks these
   rules is damaged. Choosing a sample resets the requests and counts.
 
-## How near the search comes
+## How near the suggestions come
 
 The search starts from some usual candidates. It then tries the even cuts of each axis, in every
 shape of file that fits, for the fairest wait and, more briefly, for ten leanings to either reader.
@@ -142,6 +164,40 @@ Where it stops:
 - On a grid larger than the 1 km sample's, it takes only the 400 lengths on each axis that pad the
   least. That wasn't measured, and the very largest take most of a second.
 
+## How near the offer comes
+
+The search for a mix takes every chunk length at which an axis or a request starts to need fewer
+chunks. It rules out whole ranges of them by the least that they could cost, and tries the chunks
+that are left in every even shape of file. On the ticket's cases 4 to 6 the offer waits 63.7 s,
+502 s and 26,396 s, where the layouts found by hand wait 63.7 s, 502 s and 27,545 s.
+
+It was measured once on 4,063 drawn mixes that some shape fits, which weren't used in tuning it.
+They had 1 to 10 readers, on the four samples, in every precision, connection and kind of edge, and
+many allowed the fewest files possible or one more. The yardstick was a separate search that goes on
+until it's within 1% of the best, though in 32 cases it ran out of time first. The day's wait was
+this much longer than on the yardstick's layout:
+
+| Cases | With any tile | With tiles at most twice as long as wide |
+|-------|---------------|------------------------------------------|
+| Half  | no longer     | no longer                                |
+| 90%   | 3% longer     | 1% longer                                |
+| 99%   | 7% longer     | 3% longer                                |
+| All   | 14% longer    | 7% longer                                |
+
+The twenty slowest were tried in Chromium with ten readers. The offer came at most 0.55 s after a
+count or a limit was changed, and at most 1.1 s after a link was opened, loading included.
+
+Where it stops:
+
+- It ends after a set number of tries. It begins by looking for any gain, and by the end only for
+  one of 10%. The three cases that were over 10% were on the 1 km sample, in files of terabytes.
+- It prefers square tiles. One twice as long as wide has to be 2.5% quicker, one four times 6%, and
+  the longest strip 10%. So a strip is offered where it's much quicker, as for reading a transect.
+  The preference never counts against a dot or the layout in use.
+- It fits the boxes just where they are, so a chunk may be an odd length that keeps one of them from
+  straddling two. The same box on other days may take more chunks. Add those as requests too.
+- With more than 8,000 lengths to try on an axis, it takes an even spread of them.
+
 ## What it assumes
 
 The brief leaves these open.
@@ -155,7 +211,7 @@ The brief leaves these open.
 - Fetched and wasted bytes are those of chunks. The wait also counts each file's index, and supposes
   that one thing is fetched at a time, so use it only to compare shapes.
 - The grid covers the globe, with its seam at 180°. Only longitude wraps.
-- Suggestions weigh the map and the town, and not the other readers.
+- The dots weigh the map and the town, and not the other readers or the counts.
 - A chunk, a file or a request that no longer fits is shortened, and grows back when there's room.
 - The cube's temperatures and coastlines are sketches. A sliver is drawn thick enough to see. With
   over 40 chunks along an axis a block stands for several, as the caption says.
@@ -163,5 +219,5 @@ The brief leaves these open.
 ## Stet's parts
 
 The page uses the starter's look, data_table, code_view, gestures, undo, icons, tabs, toasts,
-tooltips and shortcuts. It leaves out range_slider for your own request, since its thumbs can't
+tooltips and shortcuts. It leaves out range_slider for your own requests, since its thumbs can't
 cross, as a range over the seam would need.
