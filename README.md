@@ -133,6 +133,24 @@ rest of the drawings, links and undo. What you type, and the plan in a link, are
   before there was a mix opens with its one request, and every count at 1. A link that breaks these
   rules is damaged. Choosing a sample resets the requests and counts.
 
+## A region in degrees
+
+- Each request of your own has "Region in degrees", which takes north, west, south and east, with
+  commas between them, as in `5, -170, -5, -120`. Press Enter, or leave the field, to use it.
+- A number is digits, with an optional `-` and up to six decimal places. A point needs a digit on
+  each side, so `.5` and `5.` are refused, as `+5` is.
+- Latitudes run from -90 to 90, and north can't be less than south. Longitudes run from -180 to 360,
+  so 190 and -170 are the same meridian.
+- The region runs east from its west edge, over the seam if need be. Edges exactly 360 apart, in
+  either order, mean the whole way round from the west edge. Edges further apart are refused.
+- The request takes the cells that the region overlaps, each once, and not those that it only
+  touches. If opposite edges are at the same place, it takes the row or column that holds them. On a
+  boundary that's the one to the south or east, and at the South Pole it's the last row.
+- A region sets that request's latitude and longitude and nothing else, in one step of Undo, and the
+  field empties. The degrees aren't kept, so if the grid changes, the request keeps its cell numbers.
+- A field that's empty, or has only spaces, does nothing. Anything else that isn't a region is
+  refused with the reason, and stays in the field to be corrected.
+
 ## How near the suggestions come
 
 The search starts from some usual candidates. It then tries the even cuts of each axis, in every
