@@ -2,6 +2,7 @@
 import ./archive { Archive }
 import ./axes { PerAxis, Request, Shape }
 import ./cost { fitted_request, lies_in }
+import ./region { covering }
 import ./span { Length, Span }
 
 pub table Reader | label: Str {
@@ -112,10 +113,4 @@ fn point(archive: Archive, time: Span, place: Place) -> Request {
     latitude: Span { start: (9000 - place.north) * archive.size.latitude / 18_000, length: 1 },
     longitude: Span { start: (18_000 + place.east) * archive.size.longitude / 36_000, length: 1 },
   }
-}
-
-// The cells that cover `from` to `to` degrees of an axis that is `whole` degrees long.
-fn covering(from: Int, to: Int, whole: Int, size: Length) -> Span {
-  start = from * size / whole
-  Span { start, length: (to * size).ceil_div(whole) - start }
 }
