@@ -77,3 +77,61 @@ test "a region has the columns that a walk east through it meets" {
     }
   }
 }
+
+expect read_region("5,-170,-5,-120") == in_degrees(5, -170, -5, -120)
+expect read_region(" 005.0 ,\t-0\u{a0}, -90.000000 ,  360 ") == in_degrees(5, 0, -90, 360)
+
+expect read_region("51.7, -0.51, 51.279999, 0.000001")
+  == Region { north: 51_700_000, west: -510_000, south: 51_279_999, east: 1 }
+
+test "any region reads back from its four numbers" (region: Region) {
+  numbers = [region.north, region.west, region.south, region.east].map(angle => {
+    "{if angle < 0 { "-" } else { "" }}{angle.abs() / degree}.{(angle.abs() % degree).zero_pad(6)}"
+  })
+
+  expect read_region(numbers.join(each(",", " , "))) == region
+}
+
+test "a region has just four numbers" {
+  typed = each("5, -170, -5", "5, -170, -5, -120,", "5 -170 -5 -120", "5,5, 0, 0, 10")
+  expect read_region(typed) fails BadRegion.not_four_numbers
+}
+
+test "a number is digits, with an optional minus sign and up to six places" {
+  odd = each(
+    "",
+    "-",
+    ".5",
+    "5.",
+    "+5",
+    "--5",
+    "- 5",
+    "5.-1",
+    "1.2.3",
+    "1e1",
+    "1 0",
+    "5N",
+    "5°",
+    "٥",
+  )
+  expect read_region("90, {odd}, 0, 10") fails BadRegion.not_a_number
+  expect read_region(
+    each("5.1234567, 0, 0, 10", "5, 0, 0, 10.0000000")
+  ) fails BadRegion.too_many_places
+}
+
+test "an edge that is past its limit is refused, by however little or much" {
+  huge = "9".repeat(400)
+  latitude = each(Text("90.000001"), Text("-90.000001"), huge, "-{huge}")
+  expect read_region("{latitude}, 0, -90, 0") fails BadRegion.bad_latitude
+  expect read_region("90, 0, {latitude}, 0") fails BadRegion.bad_latitude
+  longitude = each(Text("360.000001"), Text("-180.000001"), huge, "-{huge}")
+  expect read_region("0, {longitude}, 0, 90") fails BadRegion.bad_longitude
+  expect read_region("0, 90, 0, {longitude}") fails BadRegion.bad_longitude
+}
+
+expect read_region("0, 0, 0.000001, 0") fails BadRegion.upside_down
+
+expect read_region(
+  each("5, -170, -5, 240", "0, -10, 0, 350.000001", "0, 350.000001, 0, -10")
+) fails BadRegion.too_wide
