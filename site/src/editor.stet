@@ -9,6 +9,7 @@ import ./rules/layout { Layout, Precision }
 import ./rules/limits { Limit }
 import ./rules/mix { Times }
 import ./rules/plan { Plan }
+import ./rules/region { Region }
 import ./rules/roster { Seat, reader_in }
 import ./rules/span { Length, Position }
 
@@ -105,6 +106,8 @@ pub fn set_edges(edges: Edges) { @current.brief.edges = edges }
 pub fn move_request(axis: Axis, start: Position) { @current.move_request(@seat, axis, start) }
 
 pub fn resize_request(axis: Axis, length: Length) { @current.resize_request(@seat, axis, length) }
+
+pub fn cover_region(region: Region) { @current.cover_region(@seat, region) }
 
 pub fn add_request() {
   box = @request

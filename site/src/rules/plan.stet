@@ -6,6 +6,7 @@ import ./cost { Cost, cost_of, fitted_request, lies_in }
 import ./layout { Layout }
 import ./limits { Limits }
 import ./mix { Bill, Demand, days_bill }
+import ./region { Region }
 import ./roster { Roster, Seat, fixed_count, reader_in }
 import ./span { Length, Position, Span }
 import ./suggest { Brief }
@@ -87,6 +88,14 @@ pub fn Plan.resize_request(edit self, seat: Seat, axis: Axis, length: Length) {
   claim @changes_just(old self, seat, axis, Span { start, length })
 
   @set_own_span(seat, axis, Span { ..@wish(seat).at(axis), length })
+}
+
+pub fn Plan.cover_region(edit self, seat: Seat, region: Region) {
+  require fixed_count <= seat < @roster.size()
+
+  size = @brief.archive.size
+  @set_own_span(seat, :latitude, region.rows(size.latitude))
+  @set_own_span(seat, :longitude, region.columns(size.longitude))
 }
 
 // Whether one span of one request is new, and every other choice is still as it was given.

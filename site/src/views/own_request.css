@@ -15,6 +15,10 @@
 b { grid-column: 1 / -1; font-weight: 550 }
 small { color: var(--muted-foreground); font-size: .78rem }
 
+.region { grid-column: 1 / -1; display: flex; flex-wrap: wrap; align-items: center; gap: .25rem .6rem }
+.region label { font-size: inherit; font-weight: 550 }
+.region input { flex: 0 1 24rem; min-width: 0; font-variant-numeric: tabular-nums }
+
 @media (width < 78rem) {
   .own-request { grid-template-columns: repeat(auto-fit, minmax(max(15rem, 40%), 1fr)) }
 }

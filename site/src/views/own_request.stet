@@ -1,10 +1,12 @@
 // The controls for a request of the curator's own. People count cells from 1 here.
 import icons { Icon }
+import unicode
 import widgets/toasts
 import ../editor
 import ../measures
 import ../rules/axes { Axis }
 import ../rules/cost { last_start }
+import ../rules/region { BadRegion, decimal_places, read_region }
 import ../rules/roster { BadName, most_characters, most_requests }
 import ./inputs { CountField, LengthSlider }
 
@@ -64,6 +66,54 @@ view NameField() {
 pub view OwnRequest() {
   <div class="own-request">
     for axis in Axis.all { <SpanControls axis={axis}/> }
+    <RegionField key={editor.seat}/>
+  </div>
+}
+
+fn region_reason(problem: BadRegion) -> Text {
+  match problem {
+    :not_four_numbers => "A region is four numbers with commas between them"
+    :not_a_number => "Each edge has to be a plain number, such as 5.25 or -170"
+    :too_many_places => "A number has at most {decimal_places} decimal places"
+    :bad_latitude => "North and south run from -90 to 90"
+    :bad_longitude => "West and east run from -180 to 360"
+    :upside_down => "North can't be less than south"
+    :too_wide => "West and east can't be more than 360 apart"
+  }
+}
+
+// Text that is refused stays in the field, to be corrected.
+view RegionField() {
+  var typed = ""
+  var refused: Text? = none
+
+  fn enter() {
+    if not unicode.trim(@typed).is_empty() {
+      region = read_region(@typed) catch problem {
+        @refused = @typed
+        toasts.show("{region_reason(problem)}, so the request is as it was.", kind: :warning)
+        return
+      }
+
+      editor.cover_region(region)
+    }
+
+    @typed = ""
+    @refused = none
+  }
+
+  <div class="region">
+    <label for="region">"Region in degrees"</label>
+    // Enter sends no change for text that was just refused, but she still needs the reason.
+    <input
+      id="region"
+      aria-describedby="region-order"
+      autocomplete="off"
+      value={edit @typed}
+      on.change={enter()}
+      on.keydown.enter={if @refused == @typed { enter() }}
+    />
+    <small id="region-order">"north, west, south, east"</small>
   </div>
 }
 
