@@ -6,8 +6,8 @@ time series. This page shows what each shape costs, and finds better ones.
 
 1. Choose an archive, from 58 kB to 311 PB, or type its dimensions.
 2. Set the chunk's shape, the chunks in a file and the precision.
-3. Pick a reader, such as one day's map, or make requests of your own. The cube lights the chunks
-   that it fetches. Drag the cube, or use the arrow keys, to turn it.
+3. Pick a reader, such as one day's map, or make requests of your own, in cells or in degrees. The
+   cube lights the chunks that it fetches. Drag the cube, or use the arrow keys, to turn it.
 4. Set limits on the count and size of files, and slide along the suggested shapes.
 5. Say how many times a day each reader comes, and use the best shape for that mix.
 6. Copy or download the specification, or a `zarr.json`. The page's address holds the whole plan.
@@ -49,6 +49,14 @@ that only longitude wraps. Each request of your own is proved to be left alone i
 changing one of its fields to keep every other choice as you gave it. Which day the map shows, the
 places' coordinates, the Pacific's edges and how long the other readers' records run are only
 tested.
+
+**A region in degrees gives exactly the cells that it overlaps, and changes nothing else.** Angles
+are whole millionths of a degree, so nothing is rounded. It's proved on every grid that the request
+then has just the rows and columns that the region overlaps, by the rules in "A region in degrees",
+and that no place inside the region is left out. It's also proved that its time and height, the
+other readers and the rest of the plan are as they were, and that four angles are refused just if
+they break those rules. Reading the angles from what you type, the reason that's given and the step
+of Undo are only tested.
 
 **The cube and the bars light just the chunks that are counted.** It's proved that the cells chosen
 for lighting are those of the counted chunks, each once, and likewise for the cells that were asked
@@ -147,7 +155,7 @@ rest of the drawings, links and undo. What you type, and the plan in a link, are
   touches. If opposite edges are at the same place, it takes the row or column that holds them. On a
   boundary that's the one to the south or east, and at the South Pole it's the last row.
 - A region sets that request's latitude and longitude and nothing else, in one step of Undo, and the
-  field empties. The degrees aren't kept, so if the grid changes, the request keeps its cell numbers.
+  field empties. The degrees aren't kept, so on a new grid the request keeps its cell numbers.
 - A field that's empty, or has only spaces, does nothing. Anything else that isn't a region is
   refused with the reason, and stays in the field to be corrected.
 

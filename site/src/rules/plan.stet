@@ -92,6 +92,25 @@ pub fn Plan.resize_request(edit self, seat: Seat, axis: Axis, length: Length) {
 
 pub fn Plan.cover_region(edit self, seat: Seat, region: Region) {
   require fixed_count <= seat < @roster.size()
+  spec grid = old @brief.archive.size
+  spec given = old @wish(seat)
+  spec shown = old @request(seat)
+
+  // The request that is counted and drawn has exactly the cells that the region overlaps.
+  claim every row in 0..grid.latitude {
+    @request(seat).latitude.asks_for(grid.latitude, row) == region.overlaps_row(grid.latitude, row)
+  }
+
+  claim every column in 0..grid.longitude {
+    @request(seat).longitude.asks_for(grid.longitude, column)
+      == region.overlaps_column(grid.longitude, column)
+  }
+
+  // Its time and height are as she gave them and as they were shown, and so is everything else.
+  claim @roster.box(seat) is some(own) and own.time == given.time and own.height == given.height
+  claim @request(seat).time == shown.time and @request(seat).height == shown.height
+  claim self == Plan { ..old self, roster: @roster }
+  claim @roster.differs_just_in_box(old @roster, seat)
 
   size = @brief.archive.size
   @set_own_span(seat, :latitude, region.rows(size.latitude))
