@@ -25,102 +25,105 @@ and `editor.stet` the state.
 
 ## The rules, and what's proved
 
-**Chunk and byte counts are exact, including partial chunks.** They're 128-bit integers. With up to
-100 million cells on each axis, it's proved that:
+The proofs cover archives of up to 100 million cells on each axis. They're about the figures, and
+none covers the page that shows them. So for every rule below, these are only tested: the controls,
+reading what you type, writing out figures and messages, the drawings, the downloads' text, links
+and Undo. Waits are estimates, and working them out is only tested too. What you type, and the plan
+in a link, are checked as they're read.
 
-- they can't overflow, and an axis has just enough chunks and files for its cells;
+**Chunk and byte counts are exact, including partial chunks.** Headlines are rounded, and the
+specification has every digit. It's proved that:
+
+- the counts can't overflow, and an axis has just enough chunks and files for its cells;
 - the chunk and the chunks in a file are the ones that you chose, or else the most that fit;
 - the total stored is the sum of every file's size, with its padding and its index;
 - the bytes fetched are the sum of every chunk that holds a cell that was asked for, and the bytes
   wasted are those, less the cells that were asked for.
 
-Tests also compare the counts with a model that visits every cell of small archives. Headlines are
-rounded, and the specification has every digit. Writing them out is only tested.
+The proofs take the bytes in each precision as given, and tests check those. Tests also compare the
+counts with a model that visits every cell of small archives.
 
-**A request that crosses the seam never counts a chunk twice.** It's proved that the count is the
-number of different chunks that hold a cell that was asked for, even if the request comes round into
-the chunk where it began. The same is proved for files.
+**A request that crosses the seam never counts a chunk twice.** That's proved for chunks and for
+files, even if the request comes round into the chunk where it began.
 
-**Each reader asks for what its name says.** It's proved that a time step is as long as its label
-says, that the map is the whole surface for one day, and that the town is one cell for the last 100
-years, as far as the record runs. It's also proved that the town's cell holds Nairobi and the
-balloon's holds Lindenberg, that the balloon has every level, that the Pacific crosses the seam, and
-that only longitude wraps. Each request of your own is proved to be left alone if it fits, and
-changing one of its fields to keep every other choice as you gave it. Which day the map shows, the
-places' coordinates, the Pacific's edges and how long the other readers' records run are only
-tested.
+**Each reader asks for what its name says.** It's proved that:
 
-**A region in degrees gives exactly the cells that it overlaps, and changes nothing else.** Angles
-are whole millionths of a degree, so nothing is rounded. It's proved on every grid that the request
-then has just the rows and columns that the region overlaps, by the rules in "A region in degrees",
-and that no place inside the region is left out. It's also proved that its time and height, the
-other readers and the rest of the plan are as they were, and that four angles are refused just if
-they break those rules. Reading the angles from what you type, the reason that's given and the step
-of Undo are only tested.
+- a time step is as long as its label says;
+- the map is the whole surface for one day;
+- the town is Nairobi's cell for the last 100 years, or as long as the record runs;
+- the balloon has every level of Lindenberg's cell;
+- the Pacific crosses the seam, and only longitude wraps.
 
-**The cube and the bars light just the chunks that are counted.** It's proved that the cells chosen
-for lighting are those of the counted chunks, each once, and likewise for the cells that were asked
-for. A bar's close-up is proved to leave none out. The proof stops at whole cells. Placing them on
-the screen is only tested, by reading the page back for every span of longitude on a small grid. A
-sliver is thickened, so it can overlap what's beside it.
+The map's day, the two places' coordinates, the Pacific's edges and the other readers' dates are
+only tested.
 
-**A suggested shape keeps to the limits on file count and size, even once Zarr pads it.** The search
-checks each candidate on every call, as it is and padded, and drops those that fail. It's proved
-that this check passes just the layouts that have few enough files and no file that's too large,
-with its padding and index. It's also proved that nothing else is suggested, that a suggestion keeps
-the archive's size and precision, and that putting one to use doesn't alter it. The search is proved
-never to panic, and to suggest something if any of its usual candidates keeps to the limits.
+**A request of your own is counted as you gave it, if it fits the archive.** That's proved, and so
+is that changing one of its fields keeps what you gave for the others. But if it then runs past the
+end of time, height or latitude, it's counted from an earlier start, with no warning.
 
-**If a shape fits, one is suggested.** When no other candidate passes, the search tries every way to
-cut the archive into files of one chunk. That this misses nothing is only tested, on limits that a
-drawn layout just fits. On a grid larger than the 1 km sample's, the search may give up first.
+**A region in degrees gives exactly the cells that it overlaps, and changes nothing else.** That's
+proved for any number of rows and columns, and so is that four angles are refused just when they
+break the rules in "A region in degrees". The cells are taken to be equal steps from the North Pole
+and from 180°. If your archive starts elsewhere, such as at 0°, its cells and counts can differ.
 
-**The fairest shape is nearly the quickest, even when the limits are full.** This is only tested:
-its slower reader waits at most a quarter longer than on a drawn square layout that just fits, or on
-any square layout of a tiny archive. "How near the suggestions come" has the figures.
+**The cube and the bars light just the chunks that are counted.** It's proved that the right cells
+are chosen, each once, and that a bar's close-up leaves none out. Placing them on the screen is only
+tested. A sliver is thickened, so it can overlap what's beside it.
 
-**A day's figures are exact, at any size.** They're integers with no limit. It's proved that the mix
-has each reader's request and count, and that the day's chunks, files and bytes are the sum of each
-reader's, times its count. Writing them out, the day's wait and the shares of it are only tested.
+**A suggested shape keeps to the limits on file count and size, even once Zarr pads it.** Each shape
+that the search proposes is checked on every call. It's proved that the check is right, and that
+nothing is suggested without passing it. It's also proved that a suggestion keeps the archive's size
+and precision, that putting it to use doesn't alter it, and that this search never crashes.
 
-**The offer for your mix keeps to the limits, and no dot beats it.** The search's answer is checked
-on every call. It's proved that what is offered stores the whole archive within both limits, also
-once Zarr pads it, and that by the page's estimate it's no slower than any dot, or than a layout in
-use that keeps to those limits. It's also proved that "already the best found" is said only of such
-a layout that no dot beats, that it's said once the offer is in use, and that a search ends in an
-offer or that message whenever there's a dot. That the search finds a quick shape is only tested,
-and so is that the panel never shows the answer to an earlier mix.
-
-**There are one to six requests of your own, and no two readers share a name.** That's proved of
-every change, and checked when a link is read, as a name's form and a count's range are. It's also
-proved that adding, removing or renaming a request, or setting a count, leaves the other readers as
-they were. Which "Request N" is chosen, and which reader is then selected, are only tested.
+**If a shape fits, one is suggested.** That's proved only when one of the usual shapes that the
+search starts from fits. Otherwise it tries every way to cut the archive into files of one chunk,
+and it's only tested that this misses nothing. On a grid larger than the 1 km sample's, it may give
+up first.
 
 **"No shape can fit" means that none exists.** The page says so when the temperatures alone take
 more than the limits hold. It's proved that no choice of chunks, files or edges then keeps to the
-limits. If there's room for the temperatures but the search has nothing, the page says "No shape was
-found", which makes no such promise.
+limits. "No shape was found" makes no such promise.
 
-**`zarr.json` agrees with the specification.** It's proved that each packed precision can hold every
-temperature from 170 K to 340 K, taken in thousandths, to within half a step, and that none of them
-is stored as the fill value. The text is only tested: a model of Zarr works out the files and their
-sizes from it alone, and has to match the specification, for the samples and for generated plans.
-That also checks the bytes in each precision, which the proofs take as given. The file hasn't been
-tried with a Zarr library.
+**The fairest shape is nearly the quickest, even when the limits are full.** This is only tested. In
+the tests, its slower reader waits at most a quarter longer than with other layouts of square tiles.
+A wider trial found up to 29%: see "How near the suggestions come".
 
-**The downloads show what Zarr would write.** Zarr can't store a chunk short. `zarr.json` is still
-offered then, but if any chunk is partial, `layout.txt` adds "Largest in Zarr", with its own
-verdict, and "Total in Zarr". The page warns of padding, and says so if that file is over the limit.
-It's proved that where the rows are left out, padding changes neither figure. That the rows are
-those of the same layout set to Padded is only tested, against the model of Zarr.
+**A day's figures are exact, at any size.** It's proved that the day's chunks, files and bytes are
+the sum of each reader's, times its count.
 
-**A gap in packed data isn't read as a temperature.** Packed precisions have the attribute
-`_FillValue`, equal to `fill_value`, and `layout.txt` gives the range that they hold. Floats mark a
-gap with NaN. This is only tested, with a model of a reader that goes by the CF attributes.
+**The offer for your mix keeps to the limits, and no suggested shape beats it.** The suggested
+shapes are the dots on the chart. The search's answer is checked on every call. If the search
+finishes, it's proved that:
 
-No proof covers a view, so it's only tested that each control changes the right choice, and that
-each panel shows the right figure or message. So are the estimated waits, how numbers are read, the
-rest of the drawings, links and undo. What you type, and the plan in a link, are checked at run time.
+- the offer stores the whole archive within both limits, also once Zarr pads it;
+- by the page's estimate, it's no slower than any dot, or than your layout if that keeps to them;
+- "already the best found" is said only of a layout that keeps to the limits and that no dot beats,
+  and is always said once the offer is in use;
+- if there's any dot, you get an offer or that message.
+
+It's only tested that this search finishes without crashing, that it finds a quick shape, and that
+the panel never shows the answer to an earlier mix.
+
+**There are one to six requests of your own, and no two readers share a name.** That's proved of
+every change, and checked when a link is read. It's also proved that adding, removing or renaming a
+request, or setting a count, leaves the other readers as they were. Which "Request N" is chosen, and
+which reader is then selected, are only tested.
+
+**Packed data holds every temperature from 170 K to 340 K, and a gap isn't read as one.** It's
+proved that each such temperature, taken in thousandths, is held to within half a step, and never as
+the fill value that marks a gap. `zarr.json` gives that value as both `fill_value` and `_FillValue`,
+and `layout.txt` gives the range. Floats mark a gap with NaN. That a reader then sees a gap is only
+tested, with a model of one that goes by the CF attributes.
+
+**`zarr.json` agrees with the specification.** This is only tested: a model of Zarr works out the
+files and their sizes from `zarr.json` alone, and has to match. The file hasn't been tried with a
+Zarr library.
+
+**The downloads show what Zarr would write.** Zarr can't store a chunk short. So if yours are stored
+short and any is partial, `layout.txt` adds "Largest in Zarr", with its own verdict, and "Total in
+Zarr". The `zarr.json` tab warns of the padding, and says if it takes a file over the limit. It's
+proved that where those rows are left out, padding changes neither figure. The rows themselves are
+only tested, against the model of Zarr.
 
 ## Your requests, and your mix
 
