@@ -162,6 +162,27 @@ only tested, against the model of Zarr.
 - A field that's empty, or has only spaces, does nothing. Anything else that isn't a region is
   refused with the reason, and stays in the field to be corrected.
 
+## A change of grid
+
+- The page can't know whether you meant cells or degrees, so a request of your own keeps its cell
+  numbers when you change a dimension or the time step. It doesn't follow its degrees or its days:
+  after a change of grid, enter its region again.
+- If the change alters the times, levels or degrees that such a request covers, by however little, a
+  warning names each one and says what it now covers. That includes being shortened or growing back.
+  A request that goes the whole way round, before and after, covers the same longitudes.
+- The first request follows the grid until you edit its box, and until then isn't named. Undo, Redo,
+  choosing a sample and opening a link don't warn.
+
+## What readers pay in Zarr
+
+- Zarr pads a chunk that you chose to store short. Where that changes what a reader fetches, its
+  section of `layout.txt` has "Fetches in Zarr", even if its count is 0. So has "A day's mix", where
+  it changes the day's total.
+- The day's figures and the offer each add "Day's wait in Zarr", where padding changes the bytes
+  that a day fetches with that layout.
+- The search and every other figure go by the edges that you chose. So an offer for "Stored short"
+  can be much slower in Zarr. To get the best shape for Zarr, choose Padded.
+
 ## How near the suggestions come
 
 The search starts from some usual candidates. It then tries the even cuts of each axis, in every
