@@ -207,6 +207,58 @@ fn expect_costs(lines: Str, touches: Str, asks_for: Str, fetches: Str) {
   expect lines.contains("Fetches           {fetches} bytes")
 }
 
+test "a request keeps its start in an archive that is cut short, and grows back" {
+  tab = open_own()
+  enter(tab, "Time length", "3,650")
+  enter(tab, "Time start", "30,001")
+  tab.click("Change its dimensions")
+  enter(tab, "Time size", "32,000")
+  lines = section(tab, "Your own request")
+  expect lines.contains("days 30,001 to 32,000;") and spans(tab, ["Time"]) == "30,001+2,000"
+  expect_costs(lines, "4 chunks in 2 files", "15,392,000", "78,840,000")
+  expect section(open_tab(tab.address(), browser: "friend"), "Your own request") == lines
+
+  for (size, days, bytes) in [
+    ("20,000", "day 20,000;", "7,696"),
+    ("36,525", "days 30,001 to 33,650;", "28,090,400"),
+  ] {
+    enter(tab, "Time size", size)
+    now = section(tab, "Your own request")
+    expect now.contains(days) and now.contains("Asks for          {bytes} bytes")
+  }
+}
+
+test "a length that runs past the pole keeps the north edge, and grows when the start moves" {
+  tab = open_own()
+  enter(tab, region_field, "5, -170, -5, -120")
+  enter(tab, "Latitude length", "120")
+  expect spans(tab, ["Latitude"]) == "86+95" and tab.texts(css(".place"))[2] == "5°N to 90°S"
+  expect section(tab, "Your own request").contains("Asks for          208,202,000 bytes")
+  enter(tab, "Latitude start", "1")
+  expect spans(tab, ["Latitude"]) == "1+120" and tab.texts(css(".place"))[2] == "90°N to 30°S"
+  expect section(tab, "Your own request").contains("Asks for          262,992,000 bytes")
+}
+
+test "a start may be any cell, and a length anything up to the axis's size" {
+  tab = open_own()
+  enter(tab, "Time start", "36,519")
+  expect spans(tab, ["Time"]) == "36,519+7"
+  expect tab.texts(css(".place"))[0] == "days 36,519 to 36,525"
+  expect section(tab, "Your own request").contains("Asks for          53,872 bytes")
+  for (field, kept) in [("Time start", "36,519"), ("Time length", "7")] {
+    enter(tab, field, "36,526")
+    expect tab.is_visible("{field} takes a whole number from 1 to 36,525, so it's still {kept}.")
+  }
+
+  // The field shows what's counted, even where that hasn't changed.
+  enter(tab, "Time length", "36,525")
+  expect spans(tab, ["Time"]) == "36,519+7"
+  tab.type("Time start slider", "36525")
+  expect spans(tab, ["Time"]) == "36,525+1"
+  tab.type("Time start slider", "1")
+  expect spans(tab, ["Time"]) == "1+36,525"
+}
+
 test "a region sets latitude and longitude in one step, and its field empties" {
   tab = open_own()
   typed = each("5, -170, -5, -120", "5,190,-5,240")
