@@ -62,6 +62,30 @@ pub fn Plan.request(self, seat: Seat) -> Request {
   claim if reader_in(seat) is not :own { result == reader_in(seat).request(@brief.archive) }
   claim if @roster.box(seat) is some(own) and lies_in(own, @brief.archive.size) { result == own }
 
+  // Wherever it doesn't wrap, she's counted for just the cells that she gave and the archive has.
+  // If it has none of them, she's counted for its last.
+  claim if @roster.box(seat) is some(own) {
+    every axis: Axis {
+      (given, size) = (own.at(axis), @brief.archive.size.at(axis))
+      axis is :longitude or every cell in 0..size {
+        result.at(axis).asks_for(size, cell)
+          == if given.start < size {
+            given.start <= cell < given.start + given.length
+          } else {
+            cell == size - 1
+          }
+      }
+    }
+  }
+
+  // It's never counted from an earlier start than she gave, unless that start is past the end.
+  claim if @roster.box(seat) is some(own) {
+    every axis: Axis {
+      start = own.at(axis).start
+      start >= @brief.archive.size.at(axis) or result.at(axis).start == start
+    }
+  }
+
   if @roster.box(seat) is some(own) { return fitted_request(own, @brief.archive.size) }
   reader_in(seat).request(@brief.archive)
 }
