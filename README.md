@@ -57,9 +57,12 @@ files, even if the request comes round into the chunk where it began.
 The map's day, the two places' coordinates, the Pacific's edges and the other readers' dates are
 only tested.
 
-**A request of your own is counted as you gave it, if it fits the archive.** That's proved, and so
-is that changing one of its fields keeps what you gave for the others. But if it then runs past the
-end of time, height or latitude, it's counted from an earlier start, with no warning.
+**A request of your own is counted as you gave it, as far as the archive goes.** It's proved that:
+
+- one that fits the archive is counted just as it is;
+- on time, height and latitude it keeps its start and stops at the archive's end, and if the start
+  itself is past the end, it takes the last cell alone;
+- changing one of its fields keeps what you gave for the others.
 
 **A region in degrees gives exactly the cells that it overlaps, and changes nothing else.** That's
 proved for any number of rows and columns, and so is that four angles are refused just when they
@@ -129,6 +132,9 @@ only tested, against the model of Zarr.
 
 - You can keep up to six requests of your own, and at least one. "Add a request" copies the selected
   reader's box as it's shown, names it "Request N" with the lowest free N from 2, and selects it.
+- A start may be any cell, and a length anything up to the axis's size. The fields show what's
+  counted, which is less than you gave while a request runs past the end. The link keeps what you
+  gave. Longitude carries on round the seam, for at most one turn.
 - A name is trimmed, has 1 to 40 characters on one line, and isn't another reader's. A character is
   a Unicode code point, and names are compared exactly, so capitals tell two apart.
 - Every reader has "Times a day", from 0 to 1,000,000, and at first 1. A day's chunks, files and

@@ -102,26 +102,23 @@ pub spec fn lies_in(request: Request, size: Shape) -> Bool {
   }
 }
 
-// The furthest along an axis that a span can start. Only longitude may wrap round.
-pub fn last_start(axis: Axis, size: Length, length: Length) -> Int {
-  if axis is :longitude { size - 1 } else { size - length }
-}
-
-// Moves and shortens a request to lie in the archive.
+// Shortens a request to lie in the archive. A start that is past the end becomes the last cell.
 pub fn fitted_request(request: Request, size: Shape) -> Request {
   claim lies_in(result, size)
   claim if lies_in(request, size) { result == request }
 
-  // It's changed no more than it has to be, so one that is moved ends up against the edge.
+  // It's changed no more than it has to be, so one that is shortened reaches the end of its axis,
+  // or goes the whole way round.
   claim every axis: Axis {
     (wish, span) = (request.at(axis), result.at(axis))
-    end = span.start + if axis is :longitude { 1 } else { span.length }
-    span.length == min(wish.length, size.at(axis))
-      and (span.start == wish.start or (span.start < wish.start and end == size.at(axis)))
+    end = span.length + if axis is :longitude { 0 } else { span.start }
+    span.start == min(wish.start, size.at(axis) - 1)
+      and (span.length == wish.length or (span.length < wish.length and end == size.at(axis)))
   }
 
   per_axis(axis => {
-    length = min(request.at(axis).length, size.at(axis))
-    Span { start: min(request.at(axis).start, last_start(axis, size.at(axis), length)), length }
+    start = min(request.at(axis).start, size.at(axis) - 1)
+    room = if axis is :longitude { size.at(axis) } else { size.at(axis) - start }
+    Span { start, length: min(request.at(axis).length, room) }
   })
 }

@@ -98,8 +98,8 @@ test "costs match a cell-by-cell model" (
 
 test "only longitude is left to wrap" {
   fitted = fitted_request(per_axis(_ => Span { start: 8, length: 5 }), shape(10, 3, 13, 10))
-  expect fitted.time == Span { start: 5, length: 5 }
-  expect fitted.height == Span { start: 0, length: 3 }
+  expect fitted.time == Span { start: 8, length: 2 }
+  expect fitted.height == Span { start: 2, length: 1 }
   expect fitted.latitude == Span { start: 8, length: 5 }
   expect fitted.longitude == Span { start: 8, length: 5 }
 }

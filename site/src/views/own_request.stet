@@ -5,7 +5,6 @@ import widgets/toasts
 import ../editor
 import ../measures
 import ../rules/axes { Axis }
-import ../rules/cost { last_start }
 import ../rules/region { BadRegion, decimal_places, read_region }
 import ../rules/roster { BadName, most_characters, most_requests }
 import ./inputs { CountField, LengthSlider }
@@ -119,7 +118,6 @@ view RegionField() {
 
 view SpanControls(axis: Axis) {
   (span, size) = (editor.request.at(axis), editor.archive.size.at(axis))
-  last = last_start(axis, size, span.length)
 
   <div class="span">
     <b>{axis.label}</b>
@@ -128,15 +126,15 @@ view SpanControls(axis: Axis) {
       type="range"
       aria-label="{axis.label} start slider"
       min="1"
-      max={last + 1}
-      disabled={last == 0}
+      max={size}
+      disabled={size == 1}
       value={span.start + 1}
       on.input={editor.move_request(axis, value - 1)}
     />
     <CountField
       name="{axis.label} start"
       count={span.start + 1}
-      most={last + 1}
+      most={size}
       on.pick={editor.move_request(axis, value - 1)}
     />
     <small>"Length"</small>

@@ -24,10 +24,10 @@ test "the start slider moves the request" {
   expect tab.texts(css(".place"))[3] == "179°E to 129°W, over the seam"
 }
 
-test "a request that grows past the pole is moved back, and doesn't wrap" {
+test "a request that grows past the pole stops there, and doesn't wrap" {
   tab = open_own()
   enter(tab, "Latitude length", "170")
-  expect tab.texts(css(".place"))[2] == "80°N to 90°S"
+  expect tab.texts(css(".place"))[2] == "72°N to 90°S"
 }
 
 test "a request stays inside an archive that shrinks" {
@@ -35,7 +35,7 @@ test "a request stays inside an archive that shrinks" {
   enter(tab, "Time start", "20,000")
   tab.click("Change its dimensions")
   enter(tab, "Time size", "10")
-  expect tab.texts(css(".place"))[0] == "days 1 to 10"
+  expect tab.texts(css(".place"))[0] == "day 10"
 }
 
 test "a shortened request grows back, though another of its fields was changed meanwhile" {
