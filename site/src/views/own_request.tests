@@ -213,6 +213,7 @@ test "a request keeps its start in an archive that is cut short, and grows back"
   enter(tab, "Time start", "30,001")
   tab.click("Change its dimensions")
   enter(tab, "Time size", "32,000")
+  expect tab.has_text(css(".toast"), "“Your own request” now covers days 30,001 to 32,000.")
   lines = section(tab, "Your own request")
   expect lines.contains("days 30,001 to 32,000;") and spans(tab, ["Time"]) == "30,001+2,000"
   expect_costs(lines, "4 chunks in 2 files", "15,392,000", "78,840,000")
