@@ -5,7 +5,7 @@ import ./rules/axes { Axis }
 import ./rules/cut { Cut }
 import ./rules/layout { Layout, Precision }
 import ./rules/limits { Limits }
-import ./rules/mix { Bill }
+import ./rules/mix { Demand, days_bill, fetched_in_zarr }
 import ./rules/packing { Kelvin, coldest, hottest, packing_for }
 import ./rules/plan { Plan }
 import ./rules/roster { Seat }
@@ -19,8 +19,8 @@ pub fn specification(plan: Plan) -> Text {
     file_section(plan),
   ].list() + plan.roster.seats().map(seat => reader_section(plan, seat))
 
-  day = plan.day()
-  if day.requests > 0 { sections.push(mix_section(day)) }
+  mix = plan.mix()
+  if mix.any(demand => demand.times > 0) { sections.push(mix_section(plan.layout(), mix)) }
   "{sections.join("\n\n")}\n"
 }
 
@@ -97,25 +97,29 @@ fn reader_section(plan: Plan, seat: Seat) -> Text {
   request = plan.request(seat)
   places = Axis.all.map(axis => measures.place(plan.brief.archive, axis, request.at(axis)))
   var rows: List<(Str, Text)> = [("Covers", places.join("; "))]
-  rows.append(cost_rows(Bill {}.plus(plan.cost(seat), 1)))
+  rows.append(cost_rows(plan.layout(), [Demand { request, times: 1 }]))
   rows.push(("Times a day", exact(plan.roster.times(seat))))
   section(plan.roster.name(seat), rows)
 }
 
-fn mix_section(day: Bill) -> Text {
-  var rows: List<(Str, Text)> = [("Requests", exact(day.requests))]
-  rows.append(cost_rows(day))
+fn mix_section(layout: Layout, mix: [Demand]) -> Text {
+  var rows: List<(Str, Text)> = [("Requests", exact(mix.sum(demand => demand.times)))]
+  rows.append(cost_rows(layout, mix))
   section("A day's mix", rows)
 }
 
-fn cost_rows(bill: Bill) -> List<(Str, Text)> {
+fn cost_rows(layout: Layout, mix: [Demand]) -> List<(Str, Text)> {
+  bill = days_bill(layout, mix)
   wasted = bill.wasted_bytes()
-  [
+  var rows: List<(Str, Text)> = [
     ("Touches", "{counted_big(bill.chunks, "chunk")} in {counted_big(bill.files, "file")}"),
     ("Asks for", big_size(bill.wanted_bytes)),
     ("Fetches", big_size(bill.fetched_bytes)),
     ("Wastes", "{big_size(wasted)}, {words.percent_big(wasted, bill.fetched_bytes)}"),
   ]
+
+  if fetched_in_zarr(layout, mix) is some(bytes) { rows.push(("Fetches in Zarr", big_size(bytes))) }
+  rows
 }
 
 const little_endian = `{"name": "bytes", "configuration": {"endian": "little"}}`

@@ -84,7 +84,7 @@ test "a reader over the seam, of chunks that are stored short, matches a count b
   sections = specification(plan).split_text("\n\n").list()
   expect sections[2].contains("108, stored short\n")
 
-  // It wants 30 × 3 × 6 values. Its 5 × 2 × 2 chunks hold 30 × 8 × 8.
+  // It wants 30 × 3 × 6 values. Its 5 × 2 × 2 chunks hold 30 × 8 × 8, or 35 × 8 × 10 in Zarr.
   expect sections[6] == """
     A Pacific decade
       Covers            days 1 to 30; level 1; 30°N to 30°S; 140°E to 100°W, over the seam
@@ -92,6 +92,7 @@ test "a reader over the seam, of chunks that are stored short, matches a count b
       Asks for          2,160 bytes (2.16 kB)
       Fetches           7,680 bytes (7.68 kB)
       Wastes            5,520 bytes (5.52 kB), 71.9%
+      Fetches in Zarr   11,200 bytes (11.2 kB)
       Times a day       1
     """
 }
@@ -140,6 +141,51 @@ test "an added request is paid for in full, though it overlaps the others" {
       Fetches           187,600 bytes (188 kB)
       Wastes            153,040 bytes (153 kB), 81.6%
     """
+}
+
+test "of the century's readers, only the town reaches the short last chunk" {
+  var plan = Plan.starting_from(:century)
+  plan.brief.edges = :trimmed
+  sections = specification(plan).split_text("\n\n").list()
+  expect sections.filter(text => text.contains("Fetches in Zarr")) == [sections[5], sections[9]]
+  expect sections[5] == """
+    One town's century
+      Covers            days 1 to 36,525; level 1; 1°S to 2°S; 36°E to 37°E
+      Touches           11 chunks in 11 files
+      Asks for          146,100 bytes (146 kB)
+      Fetches           197,235,000 bytes (197 MB)
+      Wastes            197,088,900 bytes (197 MB), 99.9%
+      Fetches in Zarr   216,810,000 bytes (217 MB)
+      Times a day       1
+    """
+  expect figures(sections[9], "Fetches") == ["2365335000"]
+  expect figures(sections[9], "Fetches in Zarr") == ["2384910000"]
+
+  // A reader that never comes keeps its row, and the day then has none.
+  plan.roster.set_times(1, 0)
+  expect figures(specification(plan), "Fetches in Zarr") == ["216810000"]
+}
+
+fn expect_zarr_to_fetch_as_padded(take plan: Plan) {
+  plan.brief.edges = :padded
+  padded = specification(plan).split_text("\n\n").map(part => Text(part))
+  plan.brief.edges = :trimmed
+  for i, short in specification(plan).split_text("\n\n").list() {
+    fetches = rows(padded[i], "Fetches")
+    expect rows(short, "Fetches in Zarr")
+      == if rows(short, "Fetches") == fetches { [] } else { fetches }
+  }
+}
+
+test "what's fetched in Zarr is what Padded fetches, and is given just where it differs" (
+  plan: Plan,
+) {
+  expect_zarr_to_fetch_as_padded(plan)
+}
+
+test "so it is for each sample, and beyond what 128 bits hold" {
+  for sample in Sample.all { expect_zarr_to_fetch_as_padded(Plan.starting_from(sample)) }
+  expect_zarr_to_fetch_as_padded(with_counts(whole_vast_archive(), [0, 0, 0, 0, 1_000_000]))
 }
 
 fn whole_vast_archive() -> Plan {

@@ -75,6 +75,19 @@ pub fn days_bill(layout: Layout, mix: [Demand]) -> Bill {
   bill
 }
 
+// The bytes that a mix fetches once Zarr has padded the layout, or none if padding changes nothing.
+pub fn fetched_in_zarr(layout: Layout, mix: [Demand]) -> Integer? {
+  require lies_within(mix, layout.size())
+  spec shown = mix.sum(demand => demand.daily(layout, :fetched_bytes))
+  spec padded = mix.sum(demand => demand.daily(layout.padded(), :fetched_bytes))
+  claim (result is none) == (padded == shown)
+  claim if result is some(bytes) { bytes.value() == padded }
+
+  if layout.edges is :padded { return none }
+  bytes = days_bill(layout.padded(), mix).fetched_bytes
+  if bytes.compare(days_bill(layout, mix).fetched_bytes) == 0 { none } else { bytes }
+}
+
 pub fn Demand.seconds(self, layout: Layout, connection: Connection) -> F64 {
   require fits(@request, layout.size())
 

@@ -176,3 +176,10 @@ pub fn Plan.mix(self) -> List<Demand> {
 }
 
 pub fn Plan.day(self) -> Bill { days_bill(@layout(), @mix()) }
+
+// What is shown "in Zarr" comes from the layout and the requests that choosing Padded would give.
+pub proof fn zarr_is_padded(plan: Plan) {
+  spec padded = Plan { ..plan, brief: Brief { ..plan.brief, edges: :padded } }
+  claim padded.layout() == plan.layout().padded()
+  claim every seat in 0..plan.roster.size() { padded.request(seat) == plan.request(seat) }
+}
