@@ -1,7 +1,8 @@
 // The quickest shape for the curator's mix.
 import worker
 import ../editor
-import ../rules/mix { Demand, days_seconds }
+import ../rules/layout { Layout }
+import ../rules/mix { Demand, days_seconds, fetched_in_zarr }
 import ../rules/offer { Offer, advise, best_offer }
 import ../rules/suggest { Brief, Rated }
 import ../words
@@ -56,6 +57,7 @@ view Offered(offer: Offer) {
     <ShapeRows layout={offer.layout}/>
     <dt>"Day's wait"</dt>
     <dd>"≈ {words.wait(offer.seconds)}"</dd>
+    <WaitInZarr layout={offer.layout}/>
     <dt>"Present wait"</dt>
     <dd>"≈ {words.wait(present)}"</dd>
   </dl>
@@ -68,4 +70,11 @@ view Offered(offer: Offer) {
   <button class="primary" on.click={editor.adopt(offer.layout)}>
     "Use this shape for your mix"
   </button>
+}
+
+pub view WaitInZarr(layout: Layout) {
+  if fetched_in_zarr(layout, @question.mix) is not none {
+    <dt>"Day's wait in Zarr"</dt>
+    <dd>"≈ {words.wait(days_seconds(layout.padded(), editor.brief.connection, @question.mix))}"</dd>
+  }
 }

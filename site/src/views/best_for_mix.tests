@@ -55,8 +55,40 @@ test "the offer says when the layout in use is over a limit only in Zarr" {
   tab = open_month()
   tab.type("Partial chunks", "Stored short")
   enter(tab, "Largest file allowed", "5 kB")
-  expect offer(tab).size == 6 and tab.count(css(".totals .danger")) == 0
+  expect offer(tab).size == 7 and tab.count(css(".totals .danger")) == 0
   expect tab.texts(css("#best small")) == ["The layout in use is over a limit once Zarr pads it."]
+}
+
+test "an offer that relies on a short last chunk says what a day waits in Zarr" {
+  tab = open_still()
+  tab.type("Partial chunks", "Stored short")
+  select(tab, "Your own request")
+  enter(tab, "Time length", "7")
+  enter(tab, "Time start", "36,519")
+  enter(tab, "Your own request times a day", "10,000")
+  waits: List<Text> = ["≈ 4.98 min", "≈ 5.92 hours"]
+  expect offer(tab)[..2] == ["7,303 × 1 × 60 × 120", "1 × 1 × 1 × 1"] and offer(tab)[4..6] == waits
+  expect tab.texts(css("#best dt"))[4..] == ["Day's wait", "Day's wait in Zarr", "Present wait"]
+
+  tab.click(use)
+  expect tab.texts(css("#day dd"))[..2] == waits
+  tab.click("Download")
+  sections = tab.downloads()[0].text().split_text("\n\n").map(part => Text(part))
+  for (i, fetched, in_zarr) in [
+    (8, "288,000", "210,326,400"),
+    (9, "9,821,059,200", "2,110,415,097,600"),
+  ] {
+    expect sections[i].contains("Fetches           {fetched} bytes")
+    expect sections[i].contains("Fetches in Zarr   {in_zarr} bytes")
+  }
+}
+
+test "the offer and the day each go by their own layout for a wait in Zarr" {
+  tab = open_month()
+  tab.type("Partial chunks", "Stored short")
+  expect offer(tab).size == 6 and tab.has_text(css("#day"), "Day's wait in Zarr")
+  tab.click(use)
+  expect not tab.has_text(css("#day"), "Day's wait in Zarr")
 }
 
 test "only a change to the mix or the brief starts another search" {

@@ -5,7 +5,7 @@ import ../editor
 import ../rules/mix { most_times }
 import ../rules/roster { Seat }
 import ../words
-import ./best_for_mix { BestForMix }
+import ./best_for_mix { BestForMix, WaitInZarr }
 import ./inputs { CountField }
 
 live waits = editor.mix.map(demand => demand.seconds(editor.layout, editor.brief.connection))
@@ -79,6 +79,7 @@ view Day() {
   <dl id="day" class="figures">
     <dt>"Day's wait"</dt>
     <dd>"≈ {words.wait(@waits.sum())}"</dd>
+    <WaitInZarr layout={editor.layout}/>
     <dt>"Fetched"</dt>
     <dd>{words.bytes_big(day.fetched_bytes)}</dd>
     <dt>"Wasted"</dt>

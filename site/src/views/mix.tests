@@ -30,6 +30,19 @@ test "the month's day and its shares match a count by hand" {
   expect tab.texts(css("#day dd")) == ["≈ 8.3 s", "188 kB", "153 kB (81.6%)"]
 }
 
+test "the day has its wait in Zarr, just when padding changes what it fetches" {
+  tab = open_still()
+  usual: List<Text> = ["Day's wait", "Fetched", "Wasted"]
+  expect tab.texts(css("#day dt")) == usual and not tab.has_text(css("main"), "in Zarr")
+  tab.type("Partial chunks", "Stored short")
+  expect tab.texts(css("#day dt"))[..2] == ["Day's wait", "Day's wait in Zarr"]
+  expect tab.texts(css("#day dd"))[..2] == ["≈ 27.4 s", "≈ 27.6 s"]
+
+  // Only the town reaches the short last chunk.
+  set_counts(tab, [1, 0])
+  expect tab.texts(css("#day dt")) == usual
+}
+
 test "a count goes with its request through a new name, the link, a removal and Undo" {
   tab = open_month()
   tab.click("Add a request")
