@@ -1,8 +1,17 @@
-import test_tabs { BrowserTab, css, open_tab }
+import test_tabs { BrowserTab, css, open_blank_tab, open_tab }
 
 // Opens the page with the cube standing still.
 pub fn open_still(address: Str = "/") -> BrowserTab {
   tab = open_tab(address)
+  tab.click("Pause")
+  tab
+}
+
+pub fn open_on_touch_screen(width: Int, height: Int) -> BrowserTab {
+  tab = open_blank_tab()
+  tab.add_touch_screen()
+  tab.resize(width, height)
+  tab.visit("/")
   tab.click("Pause")
   tab
 }

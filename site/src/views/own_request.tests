@@ -1,5 +1,5 @@
-import test_tabs { BrowserTab, css, open_blank_tab, open_tab, wait }
-import ../helpers { enter, open_month, open_still, select }
+import test_tabs { BrowserTab, css, open_tab, wait }
+import ../helpers { enter, open_month, open_on_touch_screen, open_still, select }
 
 with test_tabs
 
@@ -410,11 +410,7 @@ test "text that is left for another tab belongs to the request where it was type
 
 test "on a phone the field fits, and a tap on another tab enters its region first" {
   set_time_limit(120s)
-  tab = open_blank_tab()
-  tab.add_touch_screen()
-  tab.resize(320, 640)
-  tab.visit("/")
-  tab.click("Pause")
+  tab = open_on_touch_screen(320, 640)
   tab.click("Add a request")
   tab.type(region_field, "5.000000, -170.000000, -5.000000, -120.000000")
   expect not tab.overflows_horizontally(css("html"))
