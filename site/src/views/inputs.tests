@@ -1,5 +1,6 @@
-import test_tabs { BrowserTab, css }
-import ../helpers { open_on_touch_screen, select }
+import json
+import test_tabs { BrowserTab, css, wait }
+import ../helpers { enter, open_on_touch_screen, select }
 
 with test_tabs
 
@@ -31,5 +32,47 @@ test "a swipe up from a slider only scrolls, and a drag along it is one step" {
   expect swipe(tab, "Time chunk slider", [(-40.0, 0.0), (-150.0, 0.0)]) == 0.0
   expect tab.value("Time chunk") == "1"
   tab.click("Undo")
+  expect tab.value("Time chunk") == "3,650" and tab.is_disabled("Undo")
+}
+
+// Every slider that the page has, so that one which is added later is tried too.
+fn sliders(tab: BrowserTab) -> List<Text> {
+  names = tab.screen().split('<').filter_map(field => {
+    name = field.cut(':').0
+    if tab.count(css("input[type=range][aria-label={json.quote(name)}]")) == 1 {
+      Text(name)
+    } else {
+      none
+    }
+  })
+
+  expect names.size == tab.count(css("input[type=range]")) and names.size >= 13
+  names
+}
+
+test "however a scroll goes, and whichever slider it begins on, all that shows stays as it was" {
+  set_time_limit(240s)
+  path: List<(F64, F64)> = each(
+    [(0.0, -60.0)],
+    [(-40.0, 60.0)],
+    // One wobbles along the slider first, and one turns along it once the page is scrolling.
+    [(-6.0, 0.0), (-6.0, -60.0)],
+    [(0.0, -60.0), (-70.0, 0.0)],
+  )
+  tab = open_on_touch_screen(390, 800)
+  select(tab, "Your own request")
+  enter(tab, "Time chunk", "77")
+  enter(tab, "Time chunk", "78")
+  tab.click("Undo")
+  wait(200ms)
+  before = tab.screen()
+  for slider in sliders(tab) {
+    expect swipe(tab, slider, path) != 0.0
+    expect tab.screen() == before
+  }
+
+  tab.click("Redo")
+  expect tab.value("Time chunk") == "78"
+  for _ in 0..2 { tab.click("Undo") }
   expect tab.value("Time chunk") == "3,650" and tab.is_disabled("Undo")
 }
