@@ -189,6 +189,12 @@ only tested, against the model of Zarr.
 - The search and every other figure go by the edges that you chose. So an offer for "Stored short"
   can be much slower in Zarr. To get the best shape for Zarr, choose Padded.
 
+## Fingers and clicks
+
+- A swipe that scrolls the page changes nothing, whichever slider it began on. So a finger on a
+  slider changes the plan only once it lifts, or has gone 16 pixels along it and less far up or down.
+  A drag that a call interrupts keeps its change.
+
 ## How near the suggestions come
 
 The search starts from some usual candidates. It then tries the even cuts of each axis, in every

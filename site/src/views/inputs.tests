@@ -4,10 +4,15 @@ import ../helpers { enter, open_on_touch_screen, select }
 
 with test_tabs
 
+fn bring_to_middle(tab: BrowserTab, slider: Str) {
+  tab.hover(slider)
+  tab.scroll_by(slider, 0.0, tab.bounding_box(slider).y - 400.0)
+}
+
 // Puts a finger on the middle of a slider, takes it through some offsets from there, and lifts it.
 // Returns how far the page scrolled.
 fn swipe(tab: BrowserTab, slider: Str, offsets: [(F64, F64)]) -> F64 {
-  tab.hover(slider)
+  bring_to_middle(tab, slider)
   before = tab.bounding_box(slider)
   (x, y) = (before.width / 2.0, before.height / 2.0)
   tab.finger_down(slider, x, y)
@@ -29,7 +34,7 @@ test "a swipe up from a slider only scrolls, and a drag along it is one step" {
     expect tab.value(field) == kept and tab.is_disabled("Undo") and tab.address() == "/"
   }
 
-  expect swipe(tab, "Time chunk slider", [(-40.0, 0.0), (-150.0, 0.0)]) == 0.0
+  expect swipe(tab, "Time chunk slider", [(-40.0, 0.0), (-110.0, 0.0)]) == 0.0
   expect tab.value("Time chunk") == "1"
   tab.click("Undo")
   expect tab.value("Time chunk") == "3,650" and tab.is_disabled("Undo")
@@ -75,4 +80,42 @@ test "however a scroll goes, and whichever slider it begins on, all that shows s
   expect tab.value("Time chunk") == "78"
   for _ in 0..2 { tab.click("Undo") }
   expect tab.value("Time chunk") == "3,650" and tab.is_disabled("Undo")
+}
+
+test "nor does a second finger on a slider, whether or not the first is scrolling yet" {
+  set_time_limit(120s)
+  (slider, beside) = ("Time chunk slider", css("#data-size"))
+  tab = open_on_touch_screen(390, 800)
+  bring_to_middle(tab, slider)
+  tab.finger_down(beside, 5.0, 5.0)
+  if each(false, true) { tab.finger_move(beside, 5.0, -55.0) }
+  tab.finger_down(slider, 120.0, 8.0, finger: 2)
+  tab.finger_move(slider, 120.0, -52.0, finger: 2)
+  tab.finger_up(finger: 2)
+  tab.finger_up()
+  expect tab.value("Time chunk") == "3,650" and tab.is_disabled("Undo")
+}
+
+test "a drag changes the plan as it goes, and a tap or a key still works after a scroll" {
+  set_time_limit(120s)
+  slider = "Time chunk slider"
+  tab = open_on_touch_screen(390, 800)
+  expect swipe(tab, slider, [(0.0, -60.0)]) > 0.0
+  tab.press_in(slider, "left")
+  expect tab.value("Time chunk") == "1,825"
+  expect swipe(tab, slider, [(0.0, -60.0)]) > 0.0
+  tab.tap(slider)
+  expect tab.value("Time chunk") == "180"
+
+  // Once it's a drag, the finger may stray up or down.
+  tab.finger_down(slider, 60.0, 8.0)
+  tab.finger_move(slider, 2.0, 8.0)
+  expect tab.value("Time chunk") == "1"
+  tab.finger_move(slider, 230.0, -100.0)
+  tab.finger_up()
+  expect tab.value("Time chunk") == "36,525"
+  for earlier in ["180", "1,825", "3,650"] {
+    tab.click("Undo")
+    expect tab.value("Time chunk") == earlier
+  }
 }

@@ -7,7 +7,7 @@ import ../measures
 import ../rules/axes { Axis }
 import ../rules/region { BadRegion, decimal_places, read_region }
 import ../rules/roster { BadName, most_characters, most_requests }
-import ./inputs { CountField, LengthSlider }
+import ./inputs { CountField, LengthSlider, Slider }
 
 // Adds a request, and names or removes the one that is selected if it's hers.
 pub view RequestBar() {
@@ -122,14 +122,12 @@ view SpanControls(axis: Axis) {
   <div class="span">
     <b>{axis.label}</b>
     <small>"Start"</small>
-    <input
-      type="range"
+    <Slider
       aria-label="{axis.label} start slider"
-      min="1"
-      max={size}
-      disabled={size == 1}
-      value={span.start + 1}
-      on.input={editor.move_request(axis, value - 1)}
+      least={1}
+      most={size}
+      position={span.start + 1}
+      on.slide={editor.move_request(axis, value - 1)}
     />
     <CountField
       name="{axis.label} start"

@@ -5,7 +5,7 @@ import ../rules/connection { Connection }
 import ../rules/layout { Layout }
 import ../rules/suggest { Rated, fairest, suggest }
 import ../words
-import ./inputs { BytesField, CountField }
+import ./inputs { BytesField, CountField, Slider }
 import ./tradeoff { Tradeoff }
 
 // The search reads only the brief, so it doesn't run again while a chunk is being shaped.
@@ -79,14 +79,12 @@ view Chooser(fair: Int) {
             "Time series"
           </button>
         </div>
-        <input
-          type="range"
+        <Slider
           aria-label="Favor maps or time series"
-          min="0"
-          max={@suggestions.size - 1}
-          disabled={@suggestions.size == 1}
-          value={@chosen}
-          on.input={@lean = value - fair}
+          least={0}
+          most={@suggestions.size - 1}
+          position={@chosen}
+          on.slide={@lean = value - fair}
         />
       </div>
       if @suggestions.size == 1 {
