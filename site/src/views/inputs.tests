@@ -1,18 +1,13 @@
 import json
 import test_tabs { BrowserTab, css, wait }
-import ../helpers { enter, open_on_touch_screen, select }
+import ../helpers { enter, open_on_touch_screen, scroll_to, select }
 
 with test_tabs
-
-fn bring_to_middle(tab: BrowserTab, slider: Str) {
-  tab.hover(slider)
-  tab.scroll_by(slider, 0.0, tab.bounding_box(slider).y - 400.0)
-}
 
 // Puts a finger on the middle of a slider, takes it through some offsets from there, and lifts it.
 // Returns how far the page scrolled.
 fn swipe(tab: BrowserTab, slider: Str, offsets: [(F64, F64)]) -> F64 {
-  bring_to_middle(tab, slider)
+  scroll_to(tab, slider, 400.0)
   before = tab.bounding_box(slider)
   (x, y) = (before.width / 2.0, before.height / 2.0)
   tab.finger_down(slider, x, y)
@@ -86,7 +81,7 @@ test "nor does a second finger on a slider, whether or not the first is scrollin
   set_time_limit(120s)
   (slider, beside) = ("Time chunk slider", css("#data-size"))
   tab = open_on_touch_screen(390, 800)
-  bring_to_middle(tab, slider)
+  scroll_to(tab, slider, 400.0)
   tab.finger_down(beside, 5.0, 5.0)
   if each(false, true) { tab.finger_move(beside, 5.0, -55.0) }
   tab.finger_down(slider, 120.0, 8.0, finger: 2)
