@@ -7,8 +7,8 @@ pub fn open_still(address: Str = "/") -> BrowserTab {
   tab
 }
 
-pub fn open_on_touch_screen(width: Int, height: Int) -> BrowserTab {
-  tab = open_blank_tab()
+pub fn open_on_touch_screen(width: Int, height: Int, browser: Str = "tab") -> BrowserTab {
+  tab = open_blank_tab(browser: browser)
   tab.add_touch_screen()
   tab.resize(width, height)
   tab.visit("/")
