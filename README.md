@@ -194,6 +194,9 @@ only tested, against the model of Zarr.
 - A swipe that scrolls the page changes nothing, whichever slider it began on. So a finger on a
   slider changes the plan only once it lifts, or has gone 16 pixels along it and less far up or down.
   A drag that a call interrupts keeps its change.
+- A click or a tap on a button first enters what you've typed, and counts even if that moves the
+  button or covers it. It doesn't if the value takes the button away or disables it, or if you let go
+  outside the place where you pressed it.
 
 ## How near the suggestions come
 

@@ -1,6 +1,7 @@
 import widgets/shortcuts
 import widgets/toasts
 import widgets/tooltips
+import ./clicks
 import ./editor
 import ./link
 import ./views/controls { Controls }
@@ -28,7 +29,7 @@ view Page() {
     }
   }
 
-  <div class="app dark" on.keydown={hear(event)}>
+  <div class="app dark" on.mount={clicks.follow_buttons()} on.keydown={hear(event)}>
     <Masthead/>
     if link.is_damaged() {
       <p class="alert warning" id="damaged-link">
