@@ -28,6 +28,7 @@
 .masthead p { margin: 0; color: var(--muted-foreground) }
 .masthead .row { --gap: .25rem }
 #damaged-link { margin-bottom: .9rem }
+.toast { overflow-wrap: anywhere }
 
 .workbench { display: grid; grid-template-columns: 20rem minmax(0, 1fr); gap: .75rem 1rem; align-items: start }
 .results { grid-column: 2; display: grid; grid-template-columns: minmax(0, 1fr); gap: .75rem }

@@ -95,6 +95,11 @@ test "it fits with ten readers too, whose names are as wide as can be" {
 
   expect not tab.overflows_horizontally(css("html"))
   expect not tab.overflows_horizontally(css(".readers"))
+
+  // So does a warning that names them.
+  tab.click("Change its dimensions")
+  enter(tab, "Time size", "10")
+  expect not tab.overflows_horizontally(css(".toast"))
 }
 
 test "the smallest and the largest archives can be shown" {
