@@ -64,6 +64,11 @@ only tested.
   itself is past the end, it takes the last cell alone;
 - changing one of its fields keeps what you gave for the others.
 
+**A change of grid names just the requests that it alters.** It's proved that a request with a box
+of its own counts as altered on an axis just when it then starts or ends at another hour, level or
+angle, unless it goes the whole way round both times, and that no other reader does. Asking that of
+each request, on the axis that you changed, and showing the warning are only tested.
+
 **A region in degrees gives exactly the cells that it overlaps, and changes nothing else.** That's
 proved for any number of rows and columns, and so is that four angles are refused just when they
 break the rules in "A region in degrees". The cells are taken to be equal steps from the North Pole
@@ -127,6 +132,13 @@ short and any is partial, `layout.txt` adds "Largest in Zarr", with its own verd
 Zarr". The `zarr.json` tab warns of the padding, and says if it takes a file over the limit. It's
 proved that where those rows are left out, padding changes neither figure. The rows themselves are
 only tested, against the model of Zarr.
+
+**"Fetches in Zarr" is what "Fetches" would be with Padded.** That's proved of the figure, for one
+reader or a day, and so is that there's none just when the two are equal. Putting it in the right
+section is only tested, against the `layout.txt` for Padded, and so is "Day's wait in Zarr".
+
+**Scrolling never changes the plan, and typing doesn't cost you a click.** These are only tested, in
+Chromium with an emulated touch screen, and not on a real phone. See "Fingers and clicks".
 
 ## Your requests, and your mix
 
@@ -192,11 +204,11 @@ only tested, against the model of Zarr.
 ## Fingers and clicks
 
 - A swipe that scrolls the page changes nothing, whichever slider it began on. So a finger on a
-  slider changes the plan only once it lifts, or has gone 16 pixels along it and less far up or down.
-  A drag that a call interrupts keeps its change.
+  slider changes the plan only once it has tapped, or has gone over 16 pixels along the slider and
+  less far up or down. A drag that a call interrupts keeps its change.
 - A click or a tap on a button first enters what you've typed, and counts even if that moves the
-  button or covers it. It doesn't if the value takes the button away or disables it, or if you let go
-  outside the place where you pressed it.
+  button or covers it. It doesn't if the value takes the button away or disables it, or if you
+  slide off before you let go.
 
 ## How near the suggestions come
 
