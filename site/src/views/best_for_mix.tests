@@ -124,3 +124,28 @@ test "no shape is offered while every count is 0" {
   set_counts(tab, [1])
   expect offer(tab)[4] == "≈ 20 ms"
 }
+
+test "an offer for many maps fits the map's one day, in a chunk of 28 hours" {
+  tab = open_still()
+  tab.type("Archive", "An hourly century at 0.25°")
+  set_counts(tab, [1000])
+  expect offer(tab)
+    == ["28 × 1 × 240 × 111", "42 × 1 × 3 × 13", "27,602", "4.89 GB", "≈ 97.4 min", "≈ 4.29 days"]
+}
+
+test "the largest sample, stored short in a few vast files, gets dots and an offer" {
+  set_time_limit(120s)
+  tab = open_still()
+  tab.type("Archive", "An hourly century at 1 km")
+  tab.type("Precision", "8-bit packed")
+  tab.type("Partial chunks", "Stored short")
+  tab.type("Readers' connection", "Home: 80 ms a fetch, 10 MB/s")
+  enter(tab, "Most files", "800")
+  enter(tab, "Largest file allowed", "100 TB")
+  expect tab.count(css(".suggestion")) == 13
+  expect tab.texts(css("#offer dd"))[..2] == ["48 × 1 × 200 × 139", "1,827 × 7 × 45 × 130"]
+  offered = offer(tab)
+  expect offered[..3] == ["490 × 1 × 250 × 250", "41 × 137 × 72 × 8", "792"]
+  expect tab.texts(css("#best dt"))[4..6] == ["Day's wait", "Day's wait in Zarr"]
+  expect offered[4..6] == ["≈ 14.2 days", "≈ 14.2 days"]
+}

@@ -71,3 +71,18 @@ test "Undo, Redo, a link and a sample don't warn" {
   tab.type("Archive", "A month, small enough to count")
   expect warnings(tab).is_empty()
 }
+
+test "a request whose longitude start is cut off goes over the seam, and comes back" {
+  tab = open_still()
+  select(tab, "Your own request")
+  enter(tab, "Longitude start", "200")
+  tab.click("Change its dimensions")
+  enter(tab, "Longitude size", "100")
+  expect tab.value("Longitude start") == "100" and tab.value("Longitude length") == "52"
+  expect tab.texts(css(".breakdown dd"))[3] == "24 chunks in 4 files"
+  expect warnings(tab) == [
+    "That changed 1 request of yours. “Your own request” now covers 176.4°E to 3.6°E, over the seam.",
+  ]
+  enter(tab, "Longitude size", "360")
+  expect tab.value("Longitude start") == "200" and tab.texts(css(".place"))[3] == "19°E to 71°E"
+}

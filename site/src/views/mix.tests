@@ -96,3 +96,12 @@ test "a million readings of the vastest archive are shown" {
   expect tab.has_text(css(".paper"), "800{",000".repeat(12)} bytes")
   expect tab.has_text(css("#best"), "No shape can fit.")
 }
+
+test "local disks give each reader's wait, the day's and each share of it" {
+  tab = open_still()
+  tab.type("Readers' connection", "Local disks: 5 ms a fetch, 500 MB/s")
+  expect tab.texts(css(".reader-wait"))
+    == ["≈ 2.15 s", "≈ 544 ms", "≈ 573 ms", "≈ 1.68 s", "≈ 751 ms"]
+  expect tab.texts(css("#day dd"))[0] == "≈ 5.7 s"
+  expect tab.texts(css(".share")) == ["37.8%", "9.5%", "10.1%", "29.5%", "13.2%"]
+}

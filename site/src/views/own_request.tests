@@ -152,6 +152,15 @@ test "there can be six, and one that is removed comes back in its place with Und
   expect selected(tab) == "Request 2"
 }
 
+test "an added request takes the lowest free number, and goes last" {
+  tab = open_still()
+  for _ in 0..3 { tab.click("Add a request") }
+  select(tab, "Request 2")
+  tab.click("Remove")
+  tab.click("Add a request")
+  expect own_names(tab) == ["Your own request", "Request 3", "Request 4", "Request 2"]
+}
+
 test "the last request can't be removed, and a fixed reader can't be renamed or removed" {
   tab = open_own()
   expect tab.is_disabled("Remove")
@@ -287,6 +296,20 @@ test "a region may cross the seam, or the prime meridian" {
   expect_costs(lines, "8 chunks in 8 files", "1,314,960", "157,680,000")
   enter(tab, region_field, "60, 350, 50, 2")
   expect spans(tab) == "31+10 171+12"
+}
+
+test "a region over the seam fetches a short last chunk, which Zarr pads" {
+  tab = open_own()
+  enter(tab, "Longitude chunk", "100")
+  tab.type("Partial chunks", "Stored short")
+  enter(tab, region_field, "5, 170, -5, -170")
+  lines = section(tab, "Your own request")
+  expect_costs(lines, "16 chunks in 8 files", "8,766,400", "560,640,000")
+  expect lines.contains("Fetches in Zarr   700,800,000 bytes")
+  day = section(tab, "A day's mix")
+  expect day.contains("Requests          5\n")
+  expect day.contains("Fetches           3,714,540,000 bytes")
+  expect day.contains("Fetches in Zarr   4,073,400,000 bytes")
 }
 
 test "a region may go the whole way round" {

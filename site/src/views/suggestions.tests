@@ -100,6 +100,34 @@ test "the largest sample gets a quick shape from nearly full limits" {
   }
 }
 
+test "with nearly full limits, a typed shape can be quicker for a town than Time series is" {
+  tab = open_still()
+  tab.type("Archive", "An hourly century at 0.25°")
+  enter(tab, "Most files", "68,000")
+  enter(tab, "Largest file allowed", "2 GB")
+  expect tab.count(css(".suggestion")) == 18
+  for (leaning, chunk, per_file) in [
+    ("Maps", "24 × 1 × 720 × 360", "20 × 1 × 1 × 4"),
+    ("Fairest", "648 × 1 × 24 × 32", "40 × 1 × 5 × 5"),
+    ("Time series", "51,576 × 1 × 3 × 2", "17 × 1 × 5 × 19"),
+  ] {
+    tab.click(leaning)
+    expect tab.texts(css("#offer dd"))[..2] == [chunk, per_file]
+  }
+
+  expect tab.texts(css("#offer dd"))[5] == "≈ 571 ms"
+  for (axis, chunk, per_file) in [
+    ("Time", "876,600", "1"),
+    ("Latitude", "1", "38"),
+    ("Longitude", "1", "15"),
+  ] {
+    enter(tab, "{axis} chunk", chunk)
+    enter(tab, "{axis} chunks in a file", per_file)
+  }
+
+  expect tab.count(css(".totals .success")) == 2 and tab.texts(css(".reader-wait"))[1] == "≈ 75 ms"
+}
+
 test "a lone suggestion isn't said to suit both readers" {
   tab = open_still()
 
