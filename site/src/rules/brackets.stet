@@ -1,11 +1,11 @@
 // The chunk lengths on one axis that the search for a mix chooses among. They're halved again and
 // again into brackets, so that a whole bracket can be ruled out at once. Sizes here are floats.
 import ./axes { Axis }
+import ./brief { Brief }
 import ./choices { many_fits, stretch_for }
 import ./cut { Edges }
 import ./mix { Demand }
 import ./span { Length, Span }
-import ./suggest { Brief }
 import ./tight_fit { Fit, even_lengths }
 
 // If an axis has more lengths than this that are worth trying, an even spread of them is taken.

@@ -3,6 +3,7 @@ must not panic
 
 import ./archive { Archive }
 import ./axes { Axis, Shape, shape }
+import ./brief { Brief }
 import ./cut { Edges }
 import ./layout { Layout, Precision, checksum_bytes, index_entry_bytes }
 import ./limits { Limit }
@@ -19,6 +20,10 @@ const filling_orders: List<List<Axis>> = [
 ]
 
 pub data Candidate { chunk: Shape, per_file: Shape }
+
+pub fn Candidate.layout(self, brief: Brief) -> Layout {
+  Layout.fitted(brief.archive.size, @chunk, @per_file, brief.precision, brief.edges)
+}
 
 pub fn candidates(
   archive: Archive,

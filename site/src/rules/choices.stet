@@ -3,9 +3,9 @@
 must not panic
 
 import ./axes { Axis, Shape }
+import ./brief { Brief }
 import ./readers { Reader }
 import ./span { Length, Span }
-import ./suggest { Brief }
 import ./tight_fit { Fit, even_lengths, tight_fits }
 
 // This is all the even lengths of the largest sample's grid, and keeps a vaster one quick.

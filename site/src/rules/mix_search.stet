@@ -4,12 +4,12 @@
 // answer.
 import ./axes { Axis, Shape, shape }
 import ./brackets { Bracket, Line }
+import ./brief { Brief }
 import ./candidates { Candidate }
 import ./choices { at_most, many_fits, stretch_for }
 import ./layout { checksum_bytes, index_entry_bytes }
 import ./mix { Demand }
 import ./span { Length }
-import ./suggest { Brief }
 import ./tight_fit { Fit, tight_fits }
 
 // A try is about a tenth of a microsecond's work.

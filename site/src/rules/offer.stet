@@ -1,8 +1,9 @@
 // What the curator is offered for her mix. The search only proposes, and this checks and decides.
+import ./brief { Brief, Rated }
 import ./layout { Layout }
 import ./mix { Demand, days_seconds, lies_within }
 import ./mix_search { mix_search }
-import ./suggest { Brief, Rated, suggest }
+import ./suggest { suggest }
 
 pub data Offer { layout: Layout, seconds: F64 }
 
@@ -38,12 +39,7 @@ pub fn best_offer(brief: Brief, mix: [Demand], dots: [Rated]) -> Offer? {
   }
 
   var layouts = List<Layout>()
-  if mix_search(brief, mix) is some(found) {
-    layouts.push(
-      Layout.fitted(brief.archive.size, found.chunk, found.per_file, brief.precision, brief.edges)
-    )
-  }
-
+  if mix_search(brief, mix) is some(found) { layouts.push(found.layout(brief)) }
   for dot in dots { layouts.push(dot.layout) }
   quickest(brief, mix, layouts)
 }

@@ -2,6 +2,7 @@
 import json { Json }
 import ./archive { Sample, sample_chunk }
 import ./axes { Axis, Request, Shape, shape }
+import ./brief { Brief }
 import ./cost { Cost, cost_of, fitted_request, lies_in }
 import ./layout { Layout }
 import ./limits { Limits }
@@ -9,7 +10,6 @@ import ./mix { Bill, Demand, days_bill }
 import ./region { Region }
 import ./roster { Roster, Seat, fixed_count, reader_in }
 import ./span { Length, Position, Span }
-import ./suggest { Brief }
 
 // `chunk`, `per_file` and her own requests are kept as they were given, and are fitted to the
 // archive when they're used. So dragging one slider to its end and back loses none of the other

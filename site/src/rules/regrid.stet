@@ -1,11 +1,11 @@
 // Which of the curator's requests cover something else, once the archive's grid has changed.
 import ./archive { Archive }
 import ./axes { Axis }
+import ./brief { Brief }
 import ./cost { fitted_request }
 import ./plan { Plan }
 import ./roster { Seat }
 import ./span { Length, Span }
-import ./suggest { Brief }
 
 // A cell's width, in a unit that measures the cells of both archives exactly.
 fn cell_width(axis: Axis, archive: Archive, other: Archive) -> Length {

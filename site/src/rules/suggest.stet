@@ -1,48 +1,13 @@
 // Finds the best trade-offs between map readers and time series readers that keep to the limits.
-import ./archive { Archive }
 import ./axes { shape }
+import ./brief { Brief, Rated }
 import ./candidates { Candidate, candidates }
-import ./connection { Connection }
-import ./cost { cost_of }
-import ./cut { Edges }
-import ./layout { Layout, Precision }
-import ./limits { Limits }
-import ./readers { Reader }
+import ./layout { Layout }
 import ./tight_fit { tight_fits }
 import ./wide_search { wide_search }
 
 // A step along the trade-off has to change each reader's wait by this factor to be worth showing.
 const least_step = 1.08
-
-// Everything that a suggestion has to take as given.
-pub data Brief {
-  archive: Archive,
-  precision: Precision,
-  edges: Edges,
-  limits: Limits,
-  connection: Connection,
-}
-
-pub fn Brief.is_stored_by(self, layout: Layout) -> Bool {
-  layout.size() == @archive.size and layout.precision == @precision and layout.edges == @edges
-}
-
-pub data Rated { layout: Layout, map_seconds: F64, town_seconds: F64 }
-
-fn Rated.slower_seconds(self) -> F64 { max(@map_seconds, @town_seconds) }
-fn Rated.quicker_seconds(self) -> F64 { min(@map_seconds, @town_seconds) }
-
-pub fn Brief.rate(self, layout: Layout) -> Rated {
-  require layout.size() == @archive.size
-
-  Rated { layout, map_seconds: @seconds(layout, :map), town_seconds: @seconds(layout, :town) }
-}
-
-fn Brief.seconds(self, layout: Layout, reader: Reader) -> F64 {
-  proved require layout.size() == @archive.size
-
-  @connection.seconds(layout, cost_of(layout, reader.request(@archive)))
-}
 
 // Returns layouts in order from the best for maps to the best for time series.
 pub fn suggest(brief: Brief) -> List<Rated> {
@@ -67,35 +32,37 @@ pub fn suggest(brief: Brief) -> List<Rated> {
   }
 
   Brief { archive, precision, edges, limits, .. } = brief
-  var allowed = brief.checked(candidates(archive, precision, edges, limits.file_bytes))
-  allowed.append(brief.checked(wide_search(brief, allowed)))
+  var allowed = checked(brief, candidates(archive, precision, edges, limits.file_bytes))
+  allowed.append(checked(brief, wide_search(brief, allowed)))
   if allowed.is_empty() and tight_fits(archive.size, precision, limits, 1).first() is some(fit) {
-    allowed = brief.checked([Candidate { chunk: fit.chunk, per_file: shape(1, 1, 1, 1) }])
+    allowed = checked(brief, [Candidate { chunk: fit.chunk, per_file: shape(1, 1, 1, 1) }])
   }
 
   trade_offs(allowed)
 }
 
 // Rates the candidates that keep to the limits, both as they are and once they're padded.
-fn Brief.checked(self, tried: [Candidate]) -> List<Rated> {
+fn checked(brief: Brief, tried: [Candidate]) -> List<Rated> {
   claim every rated in result {
-    @is_stored_by(rated.layout)
-      and @limits.are_kept_by(rated.layout)
-      and @limits.are_kept_by(rated.layout.padded())
+    brief.is_stored_by(rated.layout)
+      and brief.limits.are_kept_by(rated.layout)
+      and brief.limits.are_kept_by(rated.layout.padded())
   }
 
   claim if result.is_empty() {
     every candidate in tried {
-      layout = Layout.fitted(@archive.size, candidate.chunk, candidate.per_file, @precision, @edges)
-      not @limits.allow(layout)
-        or candidate.padded_file_bytes(@archive, @precision) > @limits.file_bytes
+      layout = Layout.fitted(
+        brief.archive.size, candidate.chunk, candidate.per_file, brief.precision, brief.edges,
+      )
+      not brief.limits.allow(layout)
+        or candidate.padded_file_bytes(brief.archive, brief.precision) > brief.limits.file_bytes
     }
   }
 
   var allowed = List<Rated>()
   for candidate in tried {
-    layout = Layout.fitted(@archive.size, candidate.chunk, candidate.per_file, @precision, @edges)
-    if @limits.allow_padded_too(layout) { allowed.push(@rate(layout)) }
+    layout = candidate.layout(brief)
+    if brief.limits.allow_padded_too(layout) { allowed.push(brief.rate(layout)) }
   }
 
   allowed

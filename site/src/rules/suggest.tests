@@ -1,5 +1,9 @@
 import ./archive { Cadence, Sample }
 import ./axes { PerAxis, Shape, per_axis, shape }
+import ./connection { Connection }
+import ./cut { Edges }
+import ./layout { Precision }
+import ./limits { Limits }
 
 fn brief_for(sample: Sample, files: Int, file_bytes: Int) -> Brief {
   limits = Limits { files, file_bytes }

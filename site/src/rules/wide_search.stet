@@ -4,10 +4,10 @@
 must not panic
 
 import ./axes { shape }
+import ./brief { Brief, Rated }
 import ./candidates { Candidate, evened }
 import ./choices { Choices, Grouping, Period, Side, blocks_touched, most_lengths }
 import ./layout { checksum_bytes, index_entry_bytes }
-import ./suggest { Brief, Rated }
 
 // Each search aims for a town's wait that is this many times a map's.
 const fair_lean = 1.0

@@ -1,10 +1,10 @@
 // The quickest shape for the curator's mix.
 import worker
 import ../editor
+import ../rules/brief { Brief, Rated }
 import ../rules/layout { Layout }
 import ../rules/mix { Demand, days_seconds, fetched_in_zarr }
 import ../rules/offer { Offer, advise, best_offer }
-import ../rules/suggest { Brief, Rated }
 import ../words
 import ./suggestions { NothingFits, ShapeRows }
 

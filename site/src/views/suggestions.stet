@@ -1,9 +1,10 @@
 // The limits on files, and the shapes that keep to them.
 import ../editor
 import ../measures
+import ../rules/brief { Rated }
 import ../rules/connection { Connection }
 import ../rules/layout { Layout }
-import ../rules/suggest { Rated, fairest, suggest }
+import ../rules/suggest { fairest, suggest }
 import ../words
 import ./inputs { BytesField, CountField, Slider }
 import ./tradeoff { Tradeoff }

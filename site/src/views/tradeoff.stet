@@ -1,7 +1,7 @@
 // A chart of each suggestion's two waits, beside those of the layout in use.
 import ../drawing/camera { Point }
 import ../drawing/wait_scale { WaitScale }
-import ../rules/suggest { Rated }
+import ../rules/brief { Rated }
 
 const left = 78.0
 const right = 490.0
