@@ -1,29 +1,17 @@
 // The chunk lengths on one axis that the search for a mix chooses among. They're halved again and
 // again into brackets, so that a whole bracket can be ruled out at once. Sizes here are floats.
+import ./asked { Asked }
 import ./axes { Axis }
 import ./brief { Brief }
 import ./choices { many_fits, stretch_for }
 import ./cut { Edges }
+import ./even_cuts { even_lengths }
 import ./mix { Demand }
 import ./span { Length, Span }
-import ./tight_fit { Fit, even_lengths }
+import ./tight_fit { Fit }
 
 // If an axis has more lengths than this that are worth trying, an even spread of them is taken.
 const most_lengths = 8000
-
-// The cells that a reader asks for along an axis. `wrapped` more have come round past the seam.
-pub data Asked { start: F64, end: F64, wrapped: F64 }
-
-fn Asked.new(span: Span, size: Length) -> Asked {
-  end = span.start + span.length
-  Asked { start: F64(span.start), end: F64(min(end, size)), wrapped: F64(max(end - size, 0)) }
-}
-
-// How many chunks or files of `step` cells it touches.
-pub fn Asked.blocks(self, step: F64) -> F64 {
-  first = (@start / step).floor()
-  (@end / step).ceil() - first + min((@wrapped / step).ceil(), first)
-}
 
 // Some lengths, and the least that each figure is for any of them. `chunks` and `cells` are what
 // each reader fetches. A bracket of one length has no halves, and its figures are exact.
@@ -37,8 +25,15 @@ pub data Bracket {
   halves: List<Bracket> = [],
 }
 
-// An axis, what each reader asks of it, and the numbers of files that it may be cut into.
-pub data Line { size: F64, edges: Edges, asked: List<Asked>, file_counts: List<F64> }
+// An axis, what each reader asks of it, the chunk lengths that are worth trying on it, and the
+// numbers of files that it may be cut into.
+pub data Line {
+  size: F64,
+  edges: Edges,
+  asked: List<Asked>,
+  lengths: List<F64>,
+  file_counts: List<F64>,
+}
 
 pub fn Line.new(brief: Brief, mix: [Demand], axis: Axis, fits: [Fit]) -> Line {
   size = brief.archive.size.at(axis)
@@ -48,10 +43,12 @@ pub fn Line.new(brief: Brief, mix: [Demand], axis: Axis, fits: [Fit]) -> Line {
     counts.retain(count => ranges.any(((fewest, most)) => fewest <= count <= most))
   }
 
+  spans = mix.map(demand => demand.request.at(axis))
   Line {
     size: F64(size),
     edges: brief.edges,
-    asked: mix.map(demand => Asked(demand.request.at(axis), size)),
+    asked: spans.map(span => Asked(span, size)),
+    lengths: turning_points(size, brief.edges, spans).map(length => F64(length)),
     file_counts: counts.map(count => F64(count)),
   }
 }
@@ -59,8 +56,7 @@ pub fn Line.new(brief: Brief, mix: [Demand], axis: Axis, fits: [Fit]) -> Line {
 // Returns the bracket of all the lengths that might keep to the limits, if any might.
 pub fn Line.bracket(self, brief: Brief) -> Bracket? {
   room = @size * stretch_for(brief)
-  var lengths = @turning_points()
-  lengths.retain(length => {
+  lengths = @lengths.filter(length => {
     count = (@size / length).ceil()
     count * length <= room
       and @file_counts.any(files => files * (count / files).ceil() * length <= room)
@@ -72,15 +68,17 @@ pub fn Line.bracket(self, brief: Brief) -> Bracket? {
 
 // The lengths at which the axis or a request starts to take fewer chunks, from the shortest up. Any
 // other length makes a reader fetch more than the one before it, unless its last chunk is short.
-fn Line.turning_points(self) -> List<F64> {
-  var lengths = even_cuts(@size)
-  for asked in @asked {
-    lengths.append(even_cuts(if asked.wrapped > 0.0 { asked.wrapped } else { asked.end }))
-    if @edges is :padded { continue }
+fn turning_points(size: Length, edges: Edges, spans: [Span]) -> List<Length> {
+  var lengths = even_lengths(size)
+  for span in spans {
+    end = span.start + span.length
+    lengths.append(even_lengths(if end > size { end - size } else { end }))
+    if edges is :padded { continue }
 
     // The last chunk shrinks as the others grow, until it would leave out the request's start.
-    latest = even_cuts(asked.start + 1.0).filter(length => length > 1.0).map(length => length - 1.0)
-    lengths.append(latest.filter(length => @ends_short(asked, length)))
+    asked = Asked(span, size)
+    latest = even_lengths(span.start + 1).filter_map(length => Length.of(length - 1))
+    lengths.append(latest.filter(length => has_last_chunk(asked, F64(size), F64(length))))
   }
 
   lengths.sort()
@@ -88,15 +86,8 @@ fn Line.turning_points(self) -> List<F64> {
   lengths
 }
 
-// These are `even_lengths`, as floats.
-fn even_cuts(cells: F64) -> List<F64> {
-  even_lengths(Length(cells.to_int() else panic("it's a count of cells")))
-    .map(length => F64(length))
-}
-
-// Whether a reader fetches the axis's last chunk, and that's stored short.
-fn Line.ends_short(self, asked: Asked, length: F64) -> Bool {
-  @edges is :trimmed and asked.end > ((@size / length).ceil() - 1.0) * length
+fn has_last_chunk(asked: Asked, size: F64, length: F64) -> Bool {
+  asked.end > ((size / length).ceil() - 1.0) * length
 }
 
 fn Line.bracket_of(self, lengths: [F64]) -> Bracket {
@@ -119,7 +110,8 @@ fn Line.exactly(self, length: F64) -> Bracket {
   count = (@size / length).ceil()
   chunks = @asked.map(asked => asked.blocks(length))
   cells = List.filled_by(@asked.size, i => {
-    chunks[i] * length - if @ends_short(@asked[i], length) { count * length - @size } else { 0.0 }
+    ends_short = @edges is :trimmed and has_last_chunk(@asked[i], @size, length)
+    chunks[i] * length - if ends_short { count * length - @size } else { 0.0 }
   })
 
   Bracket { shortest: length, longest: length, count, padded_cells: count * length, chunks, cells }

@@ -5,6 +5,7 @@ import ./archive { Archive }
 import ./axes { Axis, Shape, shape }
 import ./brief { Brief }
 import ./cut { Edges }
+import ./even_cuts { evened }
 import ./layout { Layout, Precision, checksum_bytes, index_entry_bytes }
 import ./limits { Limit }
 import ./span { Length }
@@ -98,9 +99,6 @@ fn ladder(top: Length) -> List<Length> {
   rungs.push(top)
   rungs
 }
-
-// The shortest length that cuts `size` into as few pieces as `length` does, which pads the least.
-pub fn evened(length: Limit, size: Length) -> Length { size.ceil_div(size.ceil_div(length)) }
 
 // Puts up to `room` chunks in each file.
 fn packed(loose: Layout, order: [Axis], room: Limit) -> Shape {

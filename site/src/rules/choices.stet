@@ -2,11 +2,13 @@
 // quick however large they get.
 must not panic
 
+import ./asked { Asked }
 import ./axes { Axis, Shape }
 import ./brief { Brief }
+import ./even_cuts { even_lengths }
 import ./readers { Reader }
-import ./span { Length, Span }
-import ./tight_fit { Fit, even_lengths, tight_fits }
+import ./span { Length }
+import ./tight_fit { Fit, tight_fits }
 
 // This is all the even lengths of the largest sample's grid, and keeps a vaster one quick.
 pub const most_lengths = 400
@@ -31,8 +33,8 @@ pub data Choices {
   brief: Brief,
   files: F64,
   file_bytes: F64,
-  map_time: Span,
-  town_time: Span,
+  map_time: Asked,
+  town_time: Asked,
   periods: List<Period>,
   heights: List<Side>,
   latitudes: List<Side>,
@@ -42,7 +44,8 @@ pub data Choices {
 pub fn Choices.new(brief: Brief) -> Choices {
   Brief { archive, precision, limits, .. } = brief
   size = archive.size
-  (map_time, town_time) = (Reader.map.request(archive).time, Reader.town.request(archive).time)
+  map_time = Asked(Reader.map.request(archive).time, size.time)
+  town_time = Asked(Reader.town.request(archive).time, size.time)
   stretch = stretch_for(brief)
   fits = tight_fits(size, precision, limits, many_fits)
 
@@ -93,8 +96,8 @@ fn periods(
   brief: Brief,
   stretch: F64,
   fits: [Fit],
-  map_time: Span,
-  town_time: Span,
+  map_time: Asked,
+  town_time: Asked,
 ) -> List<Period> {
   (steps, size) = (brief.archive.cadence.steps_a_day, brief.archive.size.time)
 
@@ -109,16 +112,11 @@ fn periods(
     found.push(Period {
       length,
       count,
-      in_map: blocks_touched(map_time, F64(length)),
-      in_town: blocks_touched(town_time, F64(length)),
+      in_map: map_time.blocks(F64(length)),
+      in_town: town_time.blocks(F64(length)),
       splits_days: length % steps != 0 and steps % length != 0 and length < size,
     })
   }
 
   found.sorted_by(period => period.length)
-}
-
-// How many chunks or files of `step` cells a span of time touches. Time never wraps.
-pub fn blocks_touched(span: Span, step: F64) -> F64 {
-  (F64(span.start + span.length) / step).ceil() - (F64(span.start) / step).floor()
 }

@@ -37,12 +37,3 @@ test "a period says whether it splits days, and what each reader fetches" {
     Period { length: 48, count: 18_263, in_map: 1.0, in_town: 18_263.0, splits_days: false },
   ]
 }
-
-test "the blocks that a span of time touches are those that its cost counts" (
-  span: Span,
-  size: Length,
-  step: Length,
-) {
-  if span.start + span.length > size { return }
-  expect blocks_touched(span, F64(step)) == F64(span.blocks(size, step).size())
-}

@@ -3,7 +3,7 @@
 must not panic
 
 import ./axes { Axis, Shape, shape }
-import ./candidates { evened }
+import ./even_cuts { even_lengths, evened }
 import ./layout { Precision }
 import ./limits { Limits }
 import ./span { Length }
@@ -65,15 +65,6 @@ pub fn tight_fits(size: Shape, precision: Precision, limits: Limits, most: Int) 
 
   found
 }
-
-// The shortest length for each number of pieces that `size` can be cut into, from the longest down.
-pub fn even_lengths(size: Length) -> List<Length> {
-  var lengths: List<Length> = [size]
-  while lengths.last() is some(last) and last > 1 { lengths.push(evened(last - 1, size)) }
-  lengths
-}
-
-expect even_lengths(10) == [10, 5, 4, 3, 2, 1]
 
 expect even_lengths(137).size * even_lengths(18_000).size * (even_lengths(36_000).size + 1)
   <= most_tries

@@ -5,8 +5,9 @@ must not panic
 
 import ./axes { shape }
 import ./brief { Brief, Rated }
-import ./candidates { Candidate, evened }
-import ./choices { Choices, Grouping, Period, Side, blocks_touched, most_lengths }
+import ./candidates { Candidate }
+import ./choices { Choices, Grouping, Period, Side, most_lengths }
+import ./even_cuts { evened }
 import ./layout { checksum_bytes, index_entry_bytes }
 
 // Each search aims for a town's wait that is this many times a map's.
@@ -123,7 +124,7 @@ fn Search.sweep(edit self, effort: Effort) {
 
 // Returns the most hopeful first.
 fn Search.hopeful_tiles(edit self, height: Side, lengths: Size) -> List<Tile> {
-  (day, century) = (F64(@choices.map_time.length), F64(@choices.town_time.length))
+  (day, century) = (@choices.map_time.length(), @choices.town_time.length())
   column_bytes = F64(height.length) * F64(@choices.brief.precision.bytes)
   var tiles = List<Tile>()
   for latitude in @choices.latitudes[..min(lengths, @choices.latitudes.size)] {
@@ -154,7 +155,7 @@ fn Search.hopeful_tiles(edit self, height: Side, lengths: Size) -> List<Tile> {
 // Returns each with its hope, from the shortest up.
 fn Search.hopeful_periods(edit self, tile: Tile) -> List<(Period, F64)> {
   // Those before `first` are too short for towns, and the loop ends at one too long for maps.
-  century = F64(@choices.town_time.length)
+  century = @choices.town_time.length()
   first = @choices.periods.partition_point(period => {
     not @wants(@hope(tile, F64(period.length), 0.0, century / F64(period.length)))
   })
@@ -231,9 +232,9 @@ fn Search.try_period(edit self, tile: Tile, slab: Slab, period: Period) {
   index = if is_alone { 0.0 } else { connection.fetch_seconds(index_bytes) }
   chunk = connection.fetch_seconds(chunk_bytes)
   file_steps = F64(per_file) * F64(period.length)
-  map_files = blocks_touched(@choices.map_time, file_steps) * latitude.files * longitude.files
+  map_files = @choices.map_time.blocks(file_steps) * latitude.files * longitude.files
   map = tile.in_map * period.in_map * chunk + map_files * index
-  town = period.in_town * chunk + blocks_touched(@choices.town_time, file_steps) * index
+  town = period.in_town * chunk + @choices.town_time.blocks(file_steps) * index
   score = @score(map, town) * tile.handicap * day_handicap(period)
   if score >= @to_beat { return }
 
