@@ -2,13 +2,12 @@
 // again into brackets, so that a whole bracket can be ruled out at once. Sizes here are floats.
 import ./asked { Asked }
 import ./axes { Axis }
+import ./bounds { Bounds }
 import ./brief { Brief }
-import ./choices { many_fits, stretch_for }
 import ./cut { Edges }
 import ./even_cuts { even_lengths }
 import ./mix { Demand }
 import ./span { Length, Span }
-import ./tight_fit { Fit }
 
 // If an axis has more lengths than this that are worth trying, an even spread of them is taken.
 const most_lengths = 8000
@@ -35,10 +34,10 @@ pub data Line {
   file_counts: List<F64>,
 }
 
-pub fn Line.new(brief: Brief, mix: [Demand], axis: Axis, fits: [Fit]) -> Line {
+pub fn Line.new(brief: Brief, bounds: Bounds, mix: [Demand], axis: Axis) -> Line {
   size = brief.archive.size.at(axis)
   var counts = even_lengths(size).map(length => size.ceil_div(length))
-  if fits.size < many_fits {
+  if bounds.only_fits is some(fits) {
     ranges = fits.map(fit => fit.files_along(axis, size))
     counts.retain(count => ranges.any(((fewest, most)) => fewest <= count <= most))
   }
@@ -54,8 +53,8 @@ pub fn Line.new(brief: Brief, mix: [Demand], axis: Axis, fits: [Fit]) -> Line {
 }
 
 // Returns the bracket of all the lengths that might keep to the limits, if any might.
-pub fn Line.bracket(self, brief: Brief) -> Bracket? {
-  room = @size * stretch_for(brief)
+pub fn Line.bracket(self, bounds: Bounds) -> Bracket? {
+  room = @size * bounds.stretch
   lengths = @lengths.filter(length => {
     count = (@size / length).ceil()
     count * length <= room

@@ -3,15 +3,14 @@ import ./cost { fitted_request }
 import ./cut { Cut }
 import ./limits { Limits }
 import ./plan { Plan }
-import ./tight_fit { tight_fits }
 
 fn leaves(bracket: Bracket) -> List<Bracket> {
   if bracket.halves.is_empty() { [bracket] } else { bracket.halves.flat_map(half => leaves(half)) }
 }
 
 fn bracket_for(brief: Brief, mix: [Demand], axis: Axis) -> Bracket? {
-  fits = tight_fits(brief.archive.size, brief.precision, brief.limits, many_fits)
-  Line(brief, mix, axis, fits).bracket(brief)
+  bounds = Bounds(brief)
+  Line(brief, bounds, mix, axis).bracket(bounds)
 }
 
 test "with no room to spare, only lengths that make the one shape of file are chosen among" {

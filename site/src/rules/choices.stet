@@ -4,19 +4,16 @@ must not panic
 
 import ./asked { Asked }
 import ./axes { Axis, Shape }
+import ./bounds { Bounds }
 import ./brief { Brief }
 import ./even_cuts { even_lengths }
 import ./readers { Reader }
 import ./span { Length }
-import ./tight_fit { Fit, tight_fits }
 
 // This is all the even lengths of the largest sample's grid, and keeps a vaster one quick.
 pub const most_lengths = 400
 
 expect even_lengths(36_000).size <= most_lengths
-
-// If fewer shapes of file than this fit, the choices are narrowed to those that can make one.
-pub const many_fits = 1000
 
 // So many chunks to a file along one axis, which then has `files` files of `cells` cells.
 pub data Grouping { per_file: Length, files: F64, cells: F64 }
@@ -42,63 +39,48 @@ pub data Choices {
 }
 
 pub fn Choices.new(brief: Brief) -> Choices {
-  Brief { archive, precision, limits, .. } = brief
-  size = archive.size
+  (archive, size) = (brief.archive, brief.archive.size)
   map_time = Asked(Reader.map.request(archive).time, size.time)
   town_time = Asked(Reader.town.request(archive).time, size.time)
-  stretch = stretch_for(brief)
-  fits = tight_fits(size, precision, limits, many_fits)
+  bounds = Bounds(brief)
 
   Choices {
     brief,
-    files: at_most(limits.files),
-    file_bytes: at_most(limits.file_bytes),
+    files: bounds.files,
+    file_bytes: bounds.file_bytes,
     map_time,
     town_time,
-    periods: periods(brief, stretch, fits, map_time, town_time),
-    heights: sides(size, :height, stretch, fits).sorted_by(side => side.length),
-    latitudes: sides(size, :latitude, stretch, fits),
-    longitudes: sides(size, :longitude, stretch, fits),
+    periods: periods(brief, bounds, map_time, town_time),
+    heights: sides(size, :height, bounds).sorted_by(side => side.length),
+    latitudes: sides(size, :latitude, bounds),
+    longitudes: sides(size, :longitude, bounds),
   }
 }
 
-// How much padding may stretch an axis. The last factor keeps an exact fit from rounding away.
-pub fn stretch_for(brief: Brief) -> F64 {
-  (size, limits) = (brief.archive.size, brief.limits)
-  cells = F64(size.time * size.height) * F64(size.latitude * size.longitude)
-  F64(limits.files) * F64(limits.file_bytes / brief.precision.bytes) / cells * (1.0 + 1e-12)
-}
-
-// Floats round beyond 2^53, so a limit that large is lowered by more than they could be out.
-pub fn at_most(limit: Int) -> F64 {
-  if limit < 1 << 53 { F64(limit) } else { F64(limit) * (1.0 - 1e-14) }
-}
-
-fn sides(sizes: Shape, axis: Axis, stretch: F64, fits: [Fit]) -> List<Side> {
+fn sides(sizes: Shape, axis: Axis, bounds: Bounds) -> List<Side> {
   size = sizes.at(axis)
-  file_counts = Set.of(fits.map(fit => size.ceil_div(fit.chunk.at(axis))))
+  only_counts =
+    bounds.only_fits.map(fits => Set.of(fits.map(fit => size.ceil_div(fit.chunk.at(axis)))))
   var lengths = even_lengths(size).sorted_by(length => size.ceil_div(length) * length)
   lengths.truncate(most_lengths)
   lengths.filter_map(length => {
     count = size.ceil_div(length)
     groupings = even_lengths(count).reversed().filter_map(per_file => {
       file_count = count.ceil_div(per_file)
-      if fits.size < many_fits and not file_counts.has(file_count) { return none }
+      if only_counts is some(counts) and not counts.has(file_count) { return none }
       (files, cells) = (F64(file_count), F64(length) * F64(per_file))
-      if files * cells <= F64(size) * stretch { Grouping { per_file, files, cells } } else { none }
+      if files * cells <= F64(size) * bounds.stretch {
+        Grouping { per_file, files, cells }
+      } else {
+        none
+      }
     })
 
     if groupings.is_empty() { none } else { Side { length, count, groupings } }
   })
 }
 
-fn periods(
-  brief: Brief,
-  stretch: F64,
-  fits: [Fit],
-  map_time: Asked,
-  town_time: Asked,
-) -> List<Period> {
+fn periods(brief: Brief, bounds: Bounds, map_time: Asked, town_time: Asked) -> List<Period> {
   (steps, size) = (brief.archive.cadence.steps_a_day, brief.archive.size.time)
 
   // A period that isn't even may keep the map's day in fewer chunks, so every short one is taken.
@@ -107,8 +89,8 @@ fn periods(
   var found = List<Period>()
   for length in Set.of(even_lengths(size) + shorts + wholes) {
     count = size.ceil_div(length)
-    if F64(count) * F64(length) > F64(size) * stretch { continue }
-    if fits.size < many_fits and not fits.any(fit => fit.takes(size, length)) { continue }
+    if F64(count) * F64(length) > F64(size) * bounds.stretch { continue }
+    if bounds.only_fits is some(fits) and not fits.any(fit => fit.takes(size, length)) { continue }
     found.push(Period {
       length,
       count,

@@ -3,14 +3,13 @@
 // left, which it tries in every shape of file. Its waits are floats, and offer.stet checks its
 // answer.
 import ./axes { Axis, Shape, shape }
+import ./bounds { Bounds }
 import ./brackets { Bracket, Line }
 import ./brief { Brief }
 import ./candidates { Candidate }
-import ./choices { at_most, many_fits, stretch_for }
 import ./layout { checksum_bytes, index_entry_bytes }
 import ./mix { Demand }
 import ./span { Length }
-import ./tight_fit { Fit, tight_fits }
 
 // A try is about a tenth of a microsecond's work.
 const most_tries = 1_500_000
@@ -23,20 +22,20 @@ const strip_penalty = 0.1
 
 pub fn mix_search(brief: Brief, all: [Demand]) -> Candidate? {
   mix = all.filter(demand => demand.times > 0)
-  fits = tight_fits(brief.archive.size, brief.precision, brief.limits, many_fits)
-  lines = Axis.all.map(axis => Line(brief, mix, axis, fits))
+  bounds = Bounds(brief)
+  lines = Axis.all.map(axis => Line(brief, bounds, mix, axis))
   [time, height, latitude, longitude] =
-    lines.filter_map(line => line.bracket(brief)) else return none
+    lines.filter_map(line => line.bracket(bounds)) else return none
 
   var search = Search {
     lines,
     times: mix.map(demand => F64(demand.times)),
     value_bytes: F64(brief.precision.bytes),
-    files: at_most(brief.limits.files),
-    file_bytes: at_most(brief.limits.file_bytes),
+    files: bounds.files,
+    file_bytes: bounds.file_bytes,
     delay: brief.connection.fetch_seconds(0.0),
     byte_seconds: brief.connection.transfer_seconds(1.0),
-    least_share: least_share(brief, mix, fits),
+    least_share: least_share(brief, bounds, mix),
   }
 
   var waiting = Heap<Region>()
@@ -64,15 +63,15 @@ pub fn mix_search(brief: Brief, all: [Demand]) -> Candidate? {
 
 // A reader fetches the whole index of each file that it touches. If few shapes of file fit, this is
 // the least share of all the indexes that a day's readers can fetch between them.
-fn least_share(brief: Brief, mix: [Demand], fits: [Fit]) -> F64 {
-  if fits.size >= many_fits { return 0.0 }
-  stretch = stretch_for(brief)
+fn least_share(brief: Brief, bounds: Bounds, mix: [Demand]) -> F64 {
+  fits = bounds.only_fits else return 0.0
   shares = fits.map(fit => mix.sum(demand => {
     var share = F64(demand.times)
     for axis in Axis.all {
       size = brief.archive.size.at(axis)
       (_, most_files) = fit.files_along(axis, size)
-      share *= max(F64(demand.request.at(axis).length) / F64(size) / stretch, 1.0 / F64(most_files))
+      asked_share = F64(demand.request.at(axis).length) / F64(size) / bounds.stretch
+      share *= max(asked_share, 1.0 / F64(most_files))
     }
 
     share
