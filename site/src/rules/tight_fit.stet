@@ -6,22 +6,12 @@ import ./axes { Axis, Shape, shape }
 import ./even_cuts { even_lengths, evened }
 import ./layout { Precision }
 import ./limits { Limits }
+import ./room { Room }
 import ./span { Length }
 
 // This is enough to try every cut of the largest sample, and keeps a vaster grid from hanging the
 // page.
 const most_tries = 3_000_000
-
-type Spare = Int where it >= 0
-
-// What the limits leave for the axes that haven't been cut yet.
-data Room { files: Spare, cells_in_a_file: Spare }
-
-fn Room.after_cutting(self, size: Length, length: Length) -> Room {
-  Room { files: @files / size.ceil_div(length), cells_in_a_file: @cells_in_a_file / length }
-}
-
-fn Room.holds(self, cells: i128) -> Bool { i128(@files) * @cells_in_a_file >= cells }
 
 // A chunk that keeps to the limits if each has a file to itself, and the room that it had for time.
 pub type Fit { pub readonly chunk: Shape, for_time: Room }

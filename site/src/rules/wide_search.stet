@@ -9,6 +9,7 @@ import ./candidates { Candidate }
 import ./choices { Choices, Grouping, Period, Side, most_lengths }
 import ./even_cuts { evened }
 import ./layout { checksum_bytes, index_entry_bytes }
+import ./room { FloatRoom }
 
 // Each search aims for a town's wait that is this many times a map's.
 const fair_lean = 1.0
@@ -61,20 +62,13 @@ data Tile {
   hope: F64 = 0.0,
 }
 
-// What the limits leave for the axes that haven't been cut yet.
-data Room { files: F64, cells_in_a_file: F64 }
-
 // A file but for its length in time, with the room that is left for that.
-data Slab { height: read Grouping, latitude: read Grouping, longitude: read Grouping, room: Room }
-
-fn Room.after(self, grouping: Grouping) -> Room {
-  Room {
-    files: (@files / grouping.files).floor(),
-    cells_in_a_file: (@cells_in_a_file / grouping.cells).floor(),
-  }
+data Slab {
+  height: read Grouping,
+  latitude: read Grouping,
+  longitude: read Grouping,
+  room: FloatRoom,
 }
-
-fn Room.holds(self, cells: F64) -> Bool { @files * @cells_in_a_file >= cells }
 
 // A lower score is better. It's then multiplied by the chunk's two handicaps.
 fn Search.score(self, map_seconds: F64, town_seconds: F64) -> F64 {
@@ -179,17 +173,18 @@ fn Search.try_tile(edit self, tile: Tile) {
   shortest = F64((periods.first() else return).0.length)
   size = @choices.brief.archive.size
   cells_in_a_file = @choices.file_bytes / F64(@choices.brief.precision.bytes)
+  whole = FloatRoom { files: @choices.files, cells_in_a_file }
   for height in tile.height.groupings {
-    for_level = Room { files: @choices.files, cells_in_a_file }.after(height)
+    for_level = whole.after_cutting(height.files, height.cells)
     for latitude in tile.latitude.groupings {
       @spend(1)
       if @tries_left == 0 { return }
-      for_row = for_level.after(latitude)
+      for_row = for_level.after_cutting(latitude.files, latitude.cells)
       if for_row.cells_in_a_file < shortest * F64(tile.longitude.length) { break }
       if not for_row.holds(F64(size.time) * F64(size.longitude)) { continue }
       for longitude in tile.longitude.groupings {
         @spend(1)
-        room = for_row.after(longitude)
+        room = for_row.after_cutting(longitude.files, longitude.cells)
         if room.cells_in_a_file < shortest { break }
         if not room.holds(F64(size.time)) { continue }
         @try_slab(tile, Slab { height, latitude, longitude, room }, edit periods)
