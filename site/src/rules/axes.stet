@@ -39,6 +39,16 @@ pub fn PerAxis.at<T: Copy>(self, axis: Axis) -> T {
   }
 }
 
+// `at` copies its value, so this is for one that is large.
+pub fn PerAxis.borrow(self, axis: Axis) -> read T {
+  match axis {
+    :time => @time
+    :height => @height
+    :latitude => @latitude
+    :longitude => @longitude
+  }
+}
+
 pub fn PerAxis.set(edit self, axis: Axis, take value: T) {
   claim identical(@time, if axis is :time { old value } else { old @time })
   claim identical(@height, if axis is :height { old value } else { old @height })

@@ -2,7 +2,7 @@
 // axis. The search takes the most hopeful region, and keeps to its better half until one chunk is
 // left, which it tries in every shape of file. Its waits are floats, and offer.stet checks its
 // answer.
-import ./axes { Axis, Shape, shape }
+import ./axes { Axis, PerAxis, Shape, per_axis }
 import ./bounds { Bounds }
 import ./brackets { Bracket, Line }
 import ./brief { Brief }
@@ -23,9 +23,9 @@ const strip_penalty = 0.1
 pub fn mix_search(brief: Brief, all: [Demand]) -> Candidate? {
   mix = all.filter(demand => demand.times > 0)
   bounds = Bounds(brief)
-  lines = Axis.all.map(axis => Line(brief, bounds, mix, axis))
+  lines = per_axis(axis => Line(brief, bounds, mix, axis))
   [time, height, latitude, longitude] =
-    lines.filter_map(line => line.bracket(bounds)) else return none
+    Axis.all.filter_map(axis => lines.borrow(axis).bracket(bounds)) else return none
 
   var search = Search {
     lines,
@@ -39,7 +39,7 @@ pub fn mix_search(brief: Brief, all: [Demand]) -> Candidate? {
   }
 
   var waiting = Heap<Region>()
-  waiting.push(search.region([time, height, latitude, longitude]), is_more_hopeful)
+  waiting.push(search.region(PerAxis { time, height, latitude, longitude }), is_more_hopeful)
   while waiting.pop(is_more_hopeful) is some(first) and search.wants(first.hope) {
     var region = first
     while search.wants(region.hope) {
@@ -49,8 +49,8 @@ pub fn mix_search(brief: Brief, all: [Demand]) -> Candidate? {
       }
 
       var short = copy region.sides, long = copy region.sides
-      short[axis] = region.sides[axis].halves[0]
-      long[axis] = region.sides[axis].halves[1]
+      short.set(axis, region.sides.at(axis).halves[0])
+      long.set(axis, region.sides.at(axis).halves[1])
       (one, other) = (search.region(short), search.region(long))
       (better, worse) = if is_more_hopeful(other, one) { (other, one) } else { (one, other) }
       if search.wants(worse.hope) { waiting.push(worse, is_more_hopeful) }
@@ -80,8 +80,8 @@ fn least_share(brief: Brief, bounds: Bounds, mix: [Demand]) -> F64 {
   shares.min() else panic("there are brackets only if a shape fits")
 }
 
-// A bracket for each axis, in their order.
-type Sides = [read Bracket; 4]
+// The products below name each axis, since calling `at` there slows the search by about a tenth.
+type Sides = PerAxis<read Bracket>
 
 // No layout in a region scores less than `hope`. A score is a day's wait times its tile's handicap.
 data Region { sides: Sides, hope: F64 }
@@ -89,9 +89,10 @@ data Region { sides: Sides, hope: F64 }
 fn is_more_hopeful(one: Region, other: Region) -> Bool { one.hope < other.hope }
 
 // The axis whose bracket spans the largest ratio, or none if there's just one chunk.
-fn widest(sides: Sides) -> Int? {
-  var found: Int? = none, most = 1.0
-  for axis, side in sides {
+fn widest(sides: Sides) -> Axis? {
+  var found: Axis? = none, most = 1.0
+  for axis in Axis.all {
+    side = sides.at(axis)
     ratio = side.longest / side.shortest
     if ratio > most { (found, most) = (axis, ratio) }
   }
@@ -101,7 +102,7 @@ fn widest(sides: Sides) -> Int? {
 
 // A 2 × 1 tile has a quarter of the penalty. One that is as wide as the grid can't be any squarer.
 fn handicap(sides: Sides) -> F64 {
-  [_, _, latitude, longitude] = sides
+  PerAxis { latitude, longitude, .. } = sides
   is_tall = latitude.shortest > longitude.longest
   (narrow, wide) = if is_tall { (longitude, latitude) } else { (latitude, longitude) }
   if narrow.count == 1.0 { return 1.0 }
@@ -110,7 +111,7 @@ fn handicap(sides: Sides) -> F64 {
 }
 
 type Search {
-  lines: List<Line>,
+  lines: read PerAxis<Line>,
   times: List<F64>,
   value_bytes: F64,
   files: F64,
@@ -128,7 +129,8 @@ fn Search.wants(self, hope: F64) -> Bool {
 }
 
 fn Search.chunk_bytes(self, sides: Sides) -> F64 {
-  sides[0].shortest * sides[1].shortest * sides[2].shortest * sides[3].shortest * @value_bytes
+  PerAxis { time, height, latitude, longitude } = sides
+  time.shortest * height.shortest * latitude.shortest * longitude.shortest * @value_bytes
 }
 
 // How many chunks a file with an index has room for.
@@ -137,7 +139,8 @@ fn Search.slots(self, sides: Sides) -> F64 {
 }
 
 fn chunk_count(sides: Sides) -> F64 {
-  sides[0].count * sides[1].count * sides[2].count * sides[3].count
+  PerAxis { time, height, latitude, longitude } = sides
+  time.count * height.count * latitude.count * longitude.count
 }
 
 fn Search.region(edit self, sides: Sides) -> Region {
@@ -147,18 +150,21 @@ fn Search.region(edit self, sides: Sides) -> Region {
 
 // Chunks that are few enough are quickest with a file each. Any others share files with an index.
 fn Search.least_wait(self, sides: Sides, has_index: Bool) -> F64 {
-  [a, b, c, d] = sides
+  PerAxis { time, height, latitude, longitude } = sides
   (count, slots) = (chunk_count(sides), @slots(sides))
-  padded = a.padded_cells * b.padded_cells * c.padded_cells * d.padded_cells * @value_bytes
-  stored = padded + if has_index { count * F64(index_entry_bytes) } else { 0.0 }
+  padded_cells =
+    time.padded_cells * height.padded_cells * latitude.padded_cells * longitude.padded_cells
+  stored = padded_cells * @value_bytes
+    + if has_index { count * F64(index_entry_bytes) } else { 0.0 }
   if stored > @files * @file_bytes * (1.0 + 1e-12) or @chunk_bytes(sides) > @file_bytes {
     return F64.infinity()
   }
 
   var fetches = 0.0, bytes = 0.0, entries = 0.0
   for i, times in @times {
-    chunks = a.chunks[i] * b.chunks[i] * c.chunks[i] * d.chunks[i]
-    fetched = a.cells[i] * b.cells[i] * c.cells[i] * d.cells[i] * @value_bytes
+    chunks = time.chunks[i] * height.chunks[i] * latitude.chunks[i] * longitude.chunks[i]
+    fetched =
+      time.cells[i] * height.cells[i] * latitude.cells[i] * longitude.cells[i] * @value_bytes
     fetches += times * chunks
     bytes += times * fetched
     if not has_index { continue }
@@ -175,34 +181,33 @@ fn Search.least_wait(self, sides: Sides, has_index: Bool) -> F64 {
 
 // A file whose first few axes have been chosen. `files` and `slots` are what the limits leave for
 // the others, and `touched` is how many files each reader touches in a day along those few.
-data Partial { per_file: [F64; 4], files: F64, slots: F64, touched: List<F64> }
+data Partial { per_file: PerAxis<F64>, files: F64, slots: F64, touched: List<F64> }
 
 // Time has the most ways to be cut, so it's left to fill whatever room there is.
-const filling_order = [1, 2, 3, 0]
+const filling_order: List<Axis> = [:height, :latitude, :longitude, :time]
 
 fn Search.try_chunk(edit self, region: Region) {
   sides = region.sides
-  alone = [1.0; 4]
+  alone = per_axis(_ => 1.0)
   if chunk_count(sides) <= @files { return @keep(sides, alone, region.hope) }
   whole = Partial { per_file: alone, files: @files, slots: @slots(sides), touched: @times }
   @try_files(sides, @least_wait(sides, false), whole, filling_order)
 }
 
 // Tries each even way to put the chunks along the first of `axes` into files, from the fewest up.
-fn Search.try_files(edit self, sides: Sides, chunk_wait: F64, partial: Partial, axes: [Int]) {
+fn Search.try_files(edit self, sides: Sides, chunk_wait: F64, partial: Partial, axes: [Axis]) {
   (axis, later) = (axes[0], axes[1..])
-  side = sides[axis]
+  side = sides.at(axis)
+  line = @lines.borrow(axis)
   var later_count = 1.0, later_chunks = List.filled(@times.size, 1.0)
   for other in later {
-    later_count *= sides[other].count
-    for i, chunks in sides[other].chunks { later_chunks[i] *= chunks }
+    later_count *= sides.at(other).count
+    for i, chunks in sides.at(other).chunks { later_chunks[i] *= chunks }
   }
 
   @tries += 4
-  file_counts = @lines[axis].file_counts
-  first = file_counts.partition_point(files => files * partial.slots < side.count)
-  for at in first..file_counts.size {
-    files = @lines[axis].file_counts[at]
+  first = line.file_counts.partition_point(files => files * partial.slots < side.count)
+  for files in line.file_counts[first..] {
     if files > min(partial.files, side.count) or @tries >= most_tries { return }
     @tries += 1
     per_file = (side.count / files).ceil()
@@ -216,11 +221,11 @@ fn Search.try_files(edit self, sides: Sides, chunk_wait: F64, partial: Partial, 
       slots: slots_left,
       touched: List.filled_by(
         @times.size,
-        i => partial.touched[i] * @lines[axis].asked[i].blocks(per_file * side.shortest),
+        i => partial.touched[i] * line.asked[i].blocks(per_file * side.shortest),
       ),
     }
 
-    next.per_file[axis] = per_file
+    next.per_file.set(axis, per_file)
     hope = (chunk_wait + @index_wait(next, later_count, later_chunks)) * handicap(sides)
     if later.is_empty() {
       @keep(sides, next.per_file, hope)
@@ -233,11 +238,12 @@ fn Search.try_files(edit self, sides: Sides, chunk_wait: F64, partial: Partial, 
 // The least that a day's indexes can take, if the other axes have so many chunks between them, of
 // which each reader fetches so many. It's exact once there are no other axes.
 fn Search.index_wait(self, partial: Partial, later_count: F64, later_chunks: [F64]) -> F64 {
-  [a, b, c, d] = partial.per_file
+  PerAxis { time, height, latitude, longitude } = partial.per_file
+  chunks_in_a_file = time * height * latitude * longitude
   fewest = (later_count / partial.files).ceil()
   var fetches = 0.0, bytes = 0.0
   for i, touched in partial.touched {
-    entries = a * b * c * d * max(fewest, later_chunks[i])
+    entries = chunks_in_a_file * max(fewest, later_chunks[i])
     fetches += touched * (later_chunks[i] / partial.slots).ceil()
     bytes += touched * (entries * F64(index_entry_bytes) + F64(checksum_bytes))
   }
@@ -245,16 +251,15 @@ fn Search.index_wait(self, partial: Partial, later_count: F64, later_chunks: [F6
   fetches * @delay + bytes * @byte_seconds
 }
 
-fn Search.keep(edit self, sides: Sides, per_file: [F64; 4], score: F64) {
+fn Search.keep(edit self, sides: Sides, per_file: PerAxis<F64>, score: F64) {
   if score >= @to_beat { return }
   @to_beat = score
   @best = Candidate {
-    chunk: whole_shape(sides.map(side => side.shortest)),
-    per_file: whole_shape(per_file),
+    chunk: whole_shape(axis => sides.at(axis).shortest),
+    per_file: whole_shape(axis => per_file.at(axis)),
   }
 }
 
-fn whole_shape(sides: [F64]) -> Shape {
-  lengths = sides.map(side => Length(side.to_int() else panic("a side is a whole number")))
-  shape(lengths[0], lengths[1], lengths[2], lengths[3])
+fn whole_shape(side: fn(Axis) -> F64) -> Shape {
+  per_axis(axis => Length(side(axis).to_int() else panic("a side is a whole number")))
 }

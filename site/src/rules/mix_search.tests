@@ -1,5 +1,5 @@
 import ./archive { Sample }
-import ./axes { PerAxis, Request, per_axis }
+import ./axes { Request, shape }
 import ./connection { Connection }
 import ./cost { fitted_request }
 import ./cut { Edges }
