@@ -4,7 +4,7 @@ import ../rules/cut { Cut }
 import ../rules/layout { Layout }
 import ../rules/span { Run }
 import ./camera { Plane }
-import ./lit { Region, asked_regions, fetched_regions, most_lines, whole_axis, whole_region }
+import ./lit { CellBox, asked_boxes, fetched_boxes, most_lines, whole_axis, whole_box }
 
 // One day of a century would be far thinner than a pixel.
 const least_thickness = 0.01
@@ -60,19 +60,17 @@ pub data Scene { archive: Block, fetched: List<Block>, asked: List<Block> }
 // A cube has room for three of the four axes, so `upright` is either time or height.
 pub fn scene_for(layout: Layout, request: Request, upright: Axis) -> Scene {
   Scene {
-    archive: block_for(layout, upright, whole_region(layout, upright)),
-    fetched: fetched_regions(layout, request, upright)
-      .map(region => block_for(layout, upright, region)),
-    asked: asked_regions(layout, request, upright)
-      .map(region => block_for(layout, upright, region)),
+    archive: block_for(layout, upright, whole_box(layout, upright)),
+    fetched: fetched_boxes(layout, request, upright).map(box => block_for(layout, upright, box)),
+    asked: asked_boxes(layout, request, upright).map(box => block_for(layout, upright, box)),
   }
 }
 
-fn block_for(layout: Layout, upright: Axis, region: Region) -> Block {
+fn block_for(layout: Layout, upright: Axis, box: CellBox) -> Block {
   Block {
-    east: on_whole_axis(layout.cuts.longitude, region.east),
-    south: on_whole_axis(layout.cuts.latitude, region.south),
-    up: on_whole_axis(layout.cuts.at(upright), region.up),
+    east: on_whole_axis(layout.cuts.longitude, box.east),
+    south: on_whole_axis(layout.cuts.latitude, box.south),
+    up: on_whole_axis(layout.cuts.at(upright), box.up),
   }
 }
 

@@ -67,25 +67,25 @@ pub fn close_up(cut: Cut, span: Span) -> Run {
 }
 
 // A box of cells in the cube.
-pub data Region { east: Run, south: Run, up: Run }
+pub data CellBox { east: Run, south: Run, up: Run }
 
-spec fn Region.has(self, cell: (Int, Int, Int)) -> Bool {
+spec fn CellBox.has(self, cell: (Int, Int, Int)) -> Bool {
   holds(@east, cell.0) and holds(@south, cell.1) and holds(@up, cell.2)
 }
 
-pub fn whole_region(layout: Layout, upright: Axis) -> Region {
-  Region {
+pub fn whole_box(layout: Layout, upright: Axis) -> CellBox {
+  CellBox {
     east: whole_axis(layout.cuts.longitude),
     south: whole_axis(layout.cuts.latitude),
     up: whole_axis(layout.cuts.at(upright)),
   }
 }
 
-pub fn asked_regions(layout: Layout, request: Request, upright: Axis) -> List<Region> {
+pub fn asked_boxes(layout: Layout, request: Request, upright: Axis) -> List<CellBox> {
   require fits(request, layout.size())
   claim if lies_in(request, layout.size()) and upright is not :longitude {
     every cell: (Int, Int, Int) {
-      result.count(region => region.has(cell)) == once_if(
+      result.count(box => box.has(cell)) == once_if(
         request.longitude.asks_for(layout.cuts.longitude.size, cell.0)
           and request.latitude.asks_for(layout.cuts.latitude.size, cell.1)
           and request.at(upright).asks_for(layout.cuts.at(upright).size, cell.2)
@@ -93,18 +93,18 @@ pub fn asked_regions(layout: Layout, request: Request, upright: Axis) -> List<Re
     }
   }
 
-  regions_of(
+  boxes_of(
     asked_cells(layout.cuts.longitude, request.longitude),
     asked_cells(layout.cuts.latitude, request.latitude),
     asked_cells(layout.cuts.at(upright), request.at(upright)),
   )
 }
 
-pub fn fetched_regions(layout: Layout, request: Request, upright: Axis) -> List<Region> {
+pub fn fetched_boxes(layout: Layout, request: Request, upright: Axis) -> List<CellBox> {
   require fits(request, layout.size())
   claim if lies_in(request, layout.size()) and upright is not :longitude {
     every cell: (Int, Int, Int) {
-      result.count(region => region.has(cell)) == once_if(
+      result.count(box => box.has(cell)) == once_if(
         is_fetched(layout.cuts.longitude, request.longitude, cell.0)
           and is_fetched(layout.cuts.latitude, request.latitude, cell.1)
           and is_fetched(layout.cuts.at(upright), request.at(upright), cell.2)
@@ -112,16 +112,16 @@ pub fn fetched_regions(layout: Layout, request: Request, upright: Axis) -> List<
     }
   }
 
-  regions_of(
+  boxes_of(
     fetched_cells(layout.cuts.longitude, request.longitude),
     fetched_cells(layout.cuts.latitude, request.latitude),
     fetched_cells(layout.cuts.at(upright), request.at(upright)),
   )
 }
 
-// Only longitude wraps, so there is one region, or one on each side of the seam from west to east.
-fn regions_of(easts: [Run], souths: [Run], ups: [Run]) -> List<Region> {
+// Only longitude wraps, so there is one box, or one on each side of the seam from west to east.
+fn boxes_of(easts: [Run], souths: [Run], ups: [Run]) -> List<CellBox> {
   require souths.size >= 1 and ups.size >= 1
 
-  easts.map(east => Region { east, south: souths[0], up: ups[0] })
+  easts.map(east => CellBox { east, south: souths[0], up: ups[0] })
 }

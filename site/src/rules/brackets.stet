@@ -9,8 +9,9 @@ import ./even_cuts { even_lengths }
 import ./mix { Demand }
 import ./span { Length, Span }
 
-// If an axis has more lengths than this that are worth trying, an even spread of them is taken.
-const most_lengths = 8000
+// A leaf is a bracket of one length. If an axis has more lengths than this that are worth trying,
+// an even spread of them is taken.
+const most_leaves = 8000
 
 // Some lengths, and the least that each figure is for any of them. `chunks` and `cells` are what
 // each reader fetches. A bracket of one length has no halves, and its figures are exact.
@@ -62,7 +63,7 @@ pub fn Line.bracket(self, bounds: Bounds) -> Bracket? {
   })
 
   if lengths.is_empty() { return none }
-  @bracket_of(lengths.chunks(lengths.size.ceil_div(most_lengths)).list().map(near => near[0]))
+  @bracket_of(lengths.chunks(lengths.size.ceil_div(most_leaves)).list().map(near => near[0]))
 }
 
 // The lengths at which the axis or a request starts to take fewer chunks, from the shortest up. Any

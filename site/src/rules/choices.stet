@@ -11,9 +11,9 @@ import ./readers { Reader }
 import ./span { Length }
 
 // This is all the even lengths of the largest sample's grid, and keeps a vaster one quick.
-pub const most_lengths = 400
+pub const most_sides = 400
 
-expect even_lengths(36_000).size <= most_lengths
+expect even_lengths(36_000).size <= most_sides
 
 // So many chunks to a file along one axis, which then has `files` files of `cells` cells.
 pub data Grouping { per_file: Length, files: F64, cells: F64 }
@@ -62,7 +62,7 @@ fn sides(sizes: Shape, axis: Axis, bounds: Bounds) -> List<Side> {
   only_counts =
     bounds.only_fits.map(fits => Set.of(fits.map(fit => size.ceil_div(fit.chunk.at(axis)))))
   var lengths = even_lengths(size).sorted_by(length => size.ceil_div(length) * length)
-  lengths.truncate(most_lengths)
+  lengths.truncate(most_sides)
   lengths.filter_map(length => {
     count = size.ceil_div(length)
     groupings = even_lengths(count).reversed().filter_map(per_file => {

@@ -38,9 +38,7 @@ pub fn Bill.wasted_bytes(self) -> Integer {
   @fetched_bytes.sub(@wanted_bytes)
 }
 
-pub fn lies_within(mix: [Demand], size: Shape) -> Bool {
-  mix.all(demand => fits(demand.request, size))
-}
+pub fn all_fit(mix: [Demand], size: Shape) -> Bool { mix.all(demand => fits(demand.request, size)) }
 
 type Figure = chunks | files | wanted_bytes | fetched_bytes
 
@@ -57,7 +55,7 @@ spec fn Demand.daily(self, layout: Layout, figure: Figure) -> Int {
 }
 
 pub fn days_bill(layout: Layout, mix: [Demand]) -> Bill {
-  require lies_within(mix, layout.size())
+  require all_fit(mix, layout.size())
   claim result.requests == mix.sum(demand => demand.times)
   claim result.chunks.value() == mix.sum(demand => demand.daily(layout, :chunks))
   claim result.files.value() == mix.sum(demand => demand.daily(layout, :files))
@@ -77,7 +75,7 @@ pub fn days_bill(layout: Layout, mix: [Demand]) -> Bill {
 
 // The bytes that a mix fetches once Zarr has padded the layout, or none if padding changes nothing.
 pub fn fetched_in_zarr(layout: Layout, mix: [Demand]) -> Integer? {
-  require lies_within(mix, layout.size())
+  require all_fit(mix, layout.size())
   spec shown = mix.sum(demand => demand.daily(layout, :fetched_bytes))
   spec padded = mix.sum(demand => demand.daily(layout.padded(), :fetched_bytes))
   claim (result is none) == (padded == shown)
@@ -95,7 +93,7 @@ pub fn Demand.seconds(self, layout: Layout, connection: Connection) -> F64 {
 }
 
 pub fn days_seconds(layout: Layout, connection: Connection, mix: [Demand]) -> F64 {
-  require lies_within(mix, layout.size())
+  require all_fit(mix, layout.size())
 
   mix.sum(demand => demand.seconds(layout, connection))
 }

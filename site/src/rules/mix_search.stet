@@ -1,5 +1,5 @@
-// Looks for the layout with the shortest day's wait. A region is a bracket of chunk lengths on each
-// axis. The search takes the most hopeful region, and keeps to its better half until one chunk is
+// Looks for the layout with the shortest day's wait. A chunk range is a bracket of lengths on each
+// axis. The search takes the most hopeful range, and keeps to its better half until one chunk is
 // left, which it tries in every shape of file. Its waits are floats, and offer.stet checks its
 // answer.
 import ./axes { Axis, PerAxis, Shape, per_axis }
@@ -38,23 +38,23 @@ pub fn mix_search(brief: Brief, all: [Demand]) -> Candidate? {
     least_share: least_share(brief, bounds, mix),
   }
 
-  var waiting = Heap<Region>()
-  waiting.push(search.region(PerAxis { time, height, latitude, longitude }), is_more_hopeful)
+  var waiting = Heap<ChunkRange>()
+  waiting.push(search.range(PerAxis { time, height, latitude, longitude }), is_more_hopeful)
   while waiting.pop(is_more_hopeful) is some(first) and search.wants(first.hope) {
-    var region = first
-    while search.wants(region.hope) {
-      axis = widest(region.sides) else {
-        search.try_chunk(region)
+    var range = first
+    while search.wants(range.hope) {
+      axis = widest(range.sides) else {
+        search.try_chunk(range)
         break
       }
 
-      var short = copy region.sides, long = copy region.sides
-      short.set(axis, region.sides.at(axis).halves[0])
-      long.set(axis, region.sides.at(axis).halves[1])
-      (one, other) = (search.region(short), search.region(long))
+      var short = copy range.sides, long = copy range.sides
+      short.set(axis, range.sides.at(axis).halves[0])
+      long.set(axis, range.sides.at(axis).halves[1])
+      (one, other) = (search.range(short), search.range(long))
       (better, worse) = if is_more_hopeful(other, one) { (other, one) } else { (one, other) }
       if search.wants(worse.hope) { waiting.push(worse, is_more_hopeful) }
-      region = better
+      range = better
     }
   }
 
@@ -83,10 +83,10 @@ fn least_share(brief: Brief, bounds: Bounds, mix: [Demand]) -> F64 {
 // The products below name each axis, since calling `at` there slows the search by about a tenth.
 type Sides = PerAxis<read Bracket>
 
-// No layout in a region scores less than `hope`. A score is a day's wait times its tile's handicap.
-data Region { sides: Sides, hope: F64 }
+// No layout in a range scores less than `hope`. A score is a day's wait times its tile's handicap.
+data ChunkRange { sides: Sides, hope: F64 }
 
-fn is_more_hopeful(one: Region, other: Region) -> Bool { one.hope < other.hope }
+fn is_more_hopeful(one: ChunkRange, other: ChunkRange) -> Bool { one.hope < other.hope }
 
 // The axis whose bracket spans the largest ratio, or none if there's just one chunk.
 fn widest(sides: Sides) -> Axis? {
@@ -143,9 +143,9 @@ fn chunk_count(sides: Sides) -> F64 {
   time.count * height.count * latitude.count * longitude.count
 }
 
-fn Search.region(edit self, sides: Sides) -> Region {
+fn Search.range(edit self, sides: Sides) -> ChunkRange {
   @tries += 6
-  Region { sides, hope: @least_wait(sides, chunk_count(sides) > @files) * handicap(sides) }
+  ChunkRange { sides, hope: @least_wait(sides, chunk_count(sides) > @files) * handicap(sides) }
 }
 
 // Chunks that are few enough are quickest with a file each. Any others share files with an index.
@@ -186,10 +186,10 @@ data Partial { per_file: PerAxis<F64>, files: F64, slots: F64, touched: List<F64
 // Time has the most ways to be cut, so it's left to fill whatever room there is.
 const filling_order: List<Axis> = [:height, :latitude, :longitude, :time]
 
-fn Search.try_chunk(edit self, region: Region) {
-  sides = region.sides
+fn Search.try_chunk(edit self, range: ChunkRange) {
+  sides = range.sides
   alone = per_axis(_ => 1.0)
-  if chunk_count(sides) <= @files { return @keep(sides, alone, region.hope) }
+  if chunk_count(sides) <= @files { return @keep(sides, alone, range.hope) }
   whole = Partial { per_file: alone, files: @files, slots: @slots(sides), touched: @times }
   @try_files(sides, @least_wait(sides, false), whole, filling_order)
 }

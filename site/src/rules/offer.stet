@@ -1,7 +1,7 @@
 // What the curator is offered for her mix. The search only proposes, and this checks and decides.
 import ./brief { Brief, Rated }
 import ./layout { Layout }
-import ./mix { Demand, days_seconds, lies_within }
+import ./mix { Demand, all_fit, days_seconds }
 import ./mix_search { mix_search }
 import ./suggest { suggest }
 
@@ -13,7 +13,7 @@ spec fn is_within_limits(brief: Brief, layout: Layout) -> Bool {
 
 // Whether it stores the whole archive within the limits, and waits as long as it says.
 spec fn is_sound(brief: Brief, mix: [Demand], offer: Offer) -> Bool {
-  require lies_within(mix, brief.archive.size)
+  require all_fit(mix, brief.archive.size)
 
   brief.is_stored_by(offer.layout)
     and is_within_limits(brief, offer.layout)
@@ -21,7 +21,7 @@ spec fn is_sound(brief: Brief, mix: [Demand], offer: Offer) -> Bool {
 }
 
 spec fn beats(brief: Brief, mix: [Demand], layout: Layout, seconds: F64) -> Bool {
-  require lies_within(mix, brief.archive.size) and brief.is_stored_by(layout)
+  require all_fit(mix, brief.archive.size) and brief.is_stored_by(layout)
 
   days_seconds(layout, brief.connection, mix) < seconds
 }
@@ -29,7 +29,7 @@ spec fn beats(brief: Brief, mix: [Demand], layout: Layout, seconds: F64) -> Bool
 // The quickest of the dots and the search's answer. It takes no account of the layout in use, so
 // using it doesn't bring out another.
 pub fn best_offer(brief: Brief, mix: [Demand], dots: [Rated]) -> Offer? {
-  require lies_within(mix, brief.archive.size)
+  require all_fit(mix, brief.archive.size)
   require every dot in dots { brief.is_stored_by(dot.layout) }
   claim if result is some(offer) { is_sound(brief, mix, offer) }
   claim every dot in dots {
@@ -45,7 +45,7 @@ pub fn best_offer(brief: Brief, mix: [Demand], dots: [Rated]) -> Offer? {
 }
 
 fn quickest(brief: Brief, mix: [Demand], layouts: [Layout]) -> Offer? {
-  require lies_within(mix, brief.archive.size)
+  require all_fit(mix, brief.archive.size)
   require every layout in layouts { brief.is_stored_by(layout) }
   claim if result is some(offer) { is_sound(brief, mix, offer) }
   claim every layout in layouts {
@@ -68,7 +68,7 @@ fn quickest(brief: Brief, mix: [Demand], layouts: [Layout]) -> Offer? {
 pub type Advice = offer(Offer) | already_best | no_shape
 
 pub fn advise(brief: Brief, mix: [Demand], best: Offer?, in_use: Layout) -> Advice {
-  require lies_within(mix, brief.archive.size) and brief.is_stored_by(in_use)
+  require all_fit(mix, brief.archive.size) and brief.is_stored_by(in_use)
   claim (result is :no_shape) == (best is none and not is_within_limits(brief, in_use))
 
   is_allowed = brief.limits.allow_padded_too(in_use)
@@ -80,7 +80,7 @@ pub fn advise(brief: Brief, mix: [Demand], best: Offer?, in_use: Layout) -> Advi
 
 // What the curator can rely on, when the offer is found and judged as the page does it.
 pub proof fn advice_is_sound(brief: Brief, mix: [Demand], in_use: Layout) {
-  require lies_within(mix, brief.archive.size) and brief.is_stored_by(in_use)
+  require all_fit(mix, brief.archive.size) and brief.is_stored_by(in_use)
 
   spec dots = suggest(brief)
   spec best = best_offer(brief, mix, dots)

@@ -6,7 +6,7 @@ must not panic
 import ./axes { shape }
 import ./brief { Brief, Rated }
 import ./candidates { Candidate }
-import ./choices { Choices, Grouping, Period, Side, most_lengths }
+import ./choices { Choices, Grouping, Period, Side, most_sides }
 import ./even_cuts { evened }
 import ./layout { checksum_bytes, index_entry_bytes }
 import ./room { FloatRoom }
@@ -20,7 +20,7 @@ const leans = [0.0001, 0.005, 0.04, 0.16, 0.5, fair_lean, 2.0, 6.0, 25.0, 200.0,
 data Effort { lengths: Size, tries: Size }
 
 const quick = Effort { lengths: 60, tries: 50_000 }
-const thorough = Effort { lengths: most_lengths, tries: 1_500_000 }
+const thorough = Effort { lengths: most_sides, tries: 1_500_000 }
 
 // A chunk is only tried if it could beat the best so far by this factor.
 const least_gain = 1.03

@@ -143,7 +143,7 @@ test "the largest sample, stored short in a few vast files, gets dots and an off
   enter(tab, "Most files", "800")
   enter(tab, "Largest file allowed", "100 TB")
   expect tab.count(css(".suggestion")) == 13
-  expect tab.texts(css("#offer dd"))[..2] == ["48 × 1 × 200 × 139", "1,827 × 7 × 45 × 130"]
+  expect tab.texts(css("#suggested dd"))[..2] == ["48 × 1 × 200 × 139", "1,827 × 7 × 45 × 130"]
   offered = offer(tab)
   expect offered[..3] == ["490 × 1 × 250 × 250", "41 × 137 × 72 × 8", "792"]
   expect tab.texts(css("#best dt"))[4..6] == ["Day's wait", "Day's wait in Zarr"]

@@ -93,20 +93,20 @@ view Chooser(fair: Int) {
           "The search has just one shape to offer. Looser limits may give a better one."
         </small>
       }
-      <Offer offer={@suggestions[@chosen]}/>
+      <SuggestedShape rated={@suggestions[@chosen]}/>
     </div>
   </div>
 }
 
-view Offer(offer: Rated) {
-  layout = offer.layout
+view SuggestedShape(rated: Rated) {
+  layout = rated.layout
 
-  <dl id="offer" class="figures">
+  <dl id="suggested" class="figures">
     <ShapeRows layout={layout}/>
     <dt>"One day's map"</dt>
-    <dd>"≈ {words.wait(offer.map_seconds)}"</dd>
+    <dd>"≈ {words.wait(rated.map_seconds)}"</dd>
     <dt>"One town's century"</dt>
-    <dd>"≈ {words.wait(offer.town_seconds)}"</dd>
+    <dd>"≈ {words.wait(rated.town_seconds)}"</dd>
   </dl>
   <button class="primary" disabled={layout == editor.layout} on.click={editor.adopt(layout)}>
     if layout == editor.layout { "This shape is in use" } else { "Use this shape" }

@@ -13,14 +13,14 @@ test "a suggestion that is used gives the figures that it promised, within the l
   enter(tab, "Largest file allowed", "0.9 gb")
   expect tab.value("Largest file allowed") == "900 MB" and tab.count(css(".totals .danger")) == 1
   tab.click(each("Maps", "Fairest", "Time series"))
-  offer = tab.texts(css("#offer dd"))
+  promised = tab.texts(css("#suggested dd"))
   tab.click("Use this shape")
 
   sides = ["Time", "Height", "Latitude", "Longitude"]
-  expect sides.map(side => tab.value("{side} chunk")).join(" × ") == offer[0]
-  expect sides.map(side => tab.value("{side} chunks in a file")).join(" × ") == offer[1]
-  expect tab.texts(css(".totals .figure"))[2..] == offer[2..4]
-  expect tab.texts(css(".reader-wait"))[..2] == offer[4..]
+  expect sides.map(side => tab.value("{side} chunk")).join(" × ") == promised[0]
+  expect sides.map(side => tab.value("{side} chunks in a file")).join(" × ") == promised[1]
+  expect tab.texts(css(".totals .figure"))[2..] == promised[2..4]
+  expect tab.texts(css(".reader-wait"))[..2] == promised[4..]
   expect tab.count(css(".totals .danger")) == 0 and tab.is_disabled("This shape is in use")
 }
 
@@ -28,10 +28,10 @@ test "the chart's ends are a whole map and a whole series" {
   tab = open_still()
   enter(tab, "Most files", "2,000,000")
   tab.click("Time series")
-  expect tab.texts(css("#offer dd"))[..4]
+  expect tab.texts(css("#suggested dd"))[..4]
     == ["36,525 × 1 × 1 × 1", "1 × 1 × 1 × 1", "1,101,600", "146 kB"]
   tab.click(css("polyline + .suggestion"))
-  expect tab.texts(css("#offer dd"))[..4]
+  expect tab.texts(css("#suggested dd"))[..4]
     == ["1 × 1 × 180 × 360", "1 × 1 × 1 × 1", "620,925", "259 kB"]
 }
 
@@ -43,16 +43,16 @@ test "limits that are too tight get the reason, and no shape" {
     css("#nothing-fits"),
     "No shape can fit. The limits hold 160 GB, which is 944 MB less",
   )
-  expect tab.count(css("#offer")) == 0
+  expect tab.count(css("#suggested")) == 0
   enter(tab, "Most files", "81")
-  expect tab.texts(css("#offer dd"))[2] == "81"
+  expect tab.texts(css("#suggested dd"))[2] == "81"
 
   // Seven of these would just hold it, but no axis divides by seven.
   enter(tab, "Most files", "7")
   enter(tab, "Largest file allowed", "22.992 GB")
   expect tab.has_text(css("#nothing-fits"), "No shape was found. The limits hold 161 GB")
   tab.type("Precision", "16-bit packed")
-  expect tab.count(css("#offer")) == 1
+  expect tab.count(css("#suggested")) == 1
 }
 
 test "limits that a shape fits to the byte get that shape, and a byte less is impossible" {
@@ -67,7 +67,7 @@ test "limits that a shape fits to the byte get that shape, and a byte less is im
   }
 
   expect tab.count(css(".totals .success")) == 2
-  expect tab.texts(css("#offer dd")).first() == "15 × 3 × 9 × 18"
+  expect tab.texts(css("#suggested dd")).first() == "15 × 3 × 9 × 18"
   enter(tab, "Largest file allowed", "29,159 B")
   expect tab.has_text(
     css("#nothing-fits"),
@@ -94,7 +94,7 @@ test "the largest sample gets a quick shape from nearly full limits" {
   enter(tab, "Most files", "1,951")
 
   // No layout at all can make both wait less than 22.4 minutes.
-  for wait in tab.texts(css("#offer dd"))[4..] {
+  for wait in tab.texts(css("#suggested dd"))[4..] {
     expect wait.strip_prefix("≈ ")?.strip_suffix(" min")?.to_float() is some(minutes)
       and minutes <= 1.25 * 22.4
   }
@@ -112,10 +112,10 @@ test "with nearly full limits, a typed shape can be quicker for a town than Time
     ("Time series", "51,576 × 1 × 3 × 2", "17 × 1 × 5 × 19"),
   ] {
     tab.click(leaning)
-    expect tab.texts(css("#offer dd"))[..2] == [chunk, per_file]
+    expect tab.texts(css("#suggested dd"))[..2] == [chunk, per_file]
   }
 
-  expect tab.texts(css("#offer dd"))[5] == "≈ 571 ms"
+  expect tab.texts(css("#suggested dd"))[5] == "≈ 571 ms"
   for (axis, chunk, per_file) in [
     ("Time", "876,600", "1"),
     ("Latitude", "1", "38"),
@@ -134,7 +134,7 @@ test "a lone suggestion isn't said to suit both readers" {
   // One file with no room for an index has to be one chunk, which either reader fetches whole.
   enter(tab, "Most files", "1")
   enter(tab, "Largest file allowed", "160,943,760,000 B")
-  expect tab.texts(css("#offer dd"))[4..] == ["≈ 26.8 min", "≈ 26.8 min"]
+  expect tab.texts(css("#suggested dd"))[4..] == ["≈ 26.8 min", "≈ 26.8 min"]
   expect tab.texts(css(".choice small"))
     == ["The search has just one shape to offer. Looser limits may give a better one."]
 }
