@@ -5,7 +5,7 @@ import ./rules/axes { Axis }
 import ./rules/cut { Cut }
 import ./rules/layout { Layout, Precision }
 import ./rules/limits { Limits }
-import ./rules/mix { Demand, days_bill, fetched_in_zarr }
+import ./rules/mix { Bill, Demand, days_bill, fetched_in_zarr, who_come }
 import ./rules/packing { Kelvin, coldest, hottest, packing_for }
 import ./rules/plan { Plan }
 import ./rules/roster { Seat }
@@ -19,8 +19,8 @@ pub fn specification(plan: Plan) -> Text {
     file_section(plan),
   ].list() + plan.roster.seats().map(seat => reader_section(plan, seat))
 
-  mix = plan.mix()
-  if mix.any(demand => demand.times > 0) { sections.push(mix_section(plan.layout(), mix)) }
+  mix = who_come(plan.mix())
+  if not mix.is_empty() { sections.push(mix_section(plan.layout(), mix)) }
   "{sections.join("\n\n")}\n"
 }
 
@@ -97,19 +97,20 @@ fn reader_section(plan: Plan, seat: Seat) -> Text {
   request = plan.request(seat)
   places = Axis.all.map(axis => measures.place(plan.brief.archive, axis, request.at(axis)))
   var rows: List<(Str, Text)> = [("Covers", places.join("; "))]
-  rows.append(cost_rows(plan.layout(), [Demand { request, times: 1 }]))
+  (layout, once) = (plan.layout(), [Demand { request, times: 1 }])
+  rows.append(cost_rows(days_bill(layout, once), fetched_in_zarr(layout, once)))
   rows.push(("Times a day", exact(plan.roster.times(seat))))
   section(plan.roster.name(seat), rows)
 }
 
 fn mix_section(layout: Layout, mix: [Demand]) -> Text {
-  var rows: List<(Str, Text)> = [("Requests", exact(mix.sum(demand => demand.times)))]
-  rows.append(cost_rows(layout, mix))
+  bill = days_bill(layout, mix)
+  var rows: List<(Str, Text)> = [("Requests", exact(bill.requests))]
+  rows.append(cost_rows(bill, fetched_in_zarr(layout, mix)))
   section("A day's mix", rows)
 }
 
-fn cost_rows(layout: Layout, mix: [Demand]) -> List<(Str, Text)> {
-  bill = days_bill(layout, mix)
+fn cost_rows(bill: Bill, in_zarr: Integer?) -> List<(Str, Text)> {
   wasted = bill.wasted_bytes()
   var rows: List<(Str, Text)> = [
     ("Touches", "{counted_big(bill.chunks, "chunk")} in {counted_big(bill.files, "file")}"),
@@ -118,7 +119,7 @@ fn cost_rows(layout: Layout, mix: [Demand]) -> List<(Str, Text)> {
     ("Wastes", "{big_size(wasted)}, {words.percent_big(wasted, bill.fetched_bytes)}"),
   ]
 
-  if fetched_in_zarr(layout, mix) is some(bytes) { rows.push(("Fetches in Zarr", big_size(bytes))) }
+  if in_zarr is some(bytes) { rows.push(("Fetches in Zarr", big_size(bytes))) }
   rows
 }
 

@@ -7,7 +7,7 @@ import ./rules/connection { Connection }
 import ./rules/cut { Edges }
 import ./rules/layout { Layout, Precision }
 import ./rules/limits { Limit }
-import ./rules/mix { Times }
+import ./rules/mix { Times, days_seconds, who_come }
 import ./rules/plan { Plan }
 import ./rules/region { Region }
 import ./rules/roster { Seat, reader_in }
@@ -41,6 +41,8 @@ pub live roster = @current.roster
 pub live reader = reader_in(@seat)
 pub live request = @current.request(@seat)
 pub live mix = @current.mix()
+pub live coming = who_come(@mix)
+pub live days_wait = days_seconds(@layout, @brief.connection, @coming)
 pub live can_undo = @history.can_undo()
 pub live can_redo = @history.can_redo()
 

@@ -13,6 +13,9 @@ pub type Times = Int where 0 <= it <= most_times
 // One reader's part in a mix.
 pub data Demand { request: Request, times: Times }
 
+// The readers who come at all. Nobody else adds to a day, or has a say in the offer.
+pub fn who_come(mix: [Demand]) -> List<Demand> { mix.filter(demand => demand.times > 0) }
+
 // The costs of some requests, added up. A day's can be too large for an i128.
 pub data Bill {
   requests: Int = 0,
@@ -96,4 +99,12 @@ pub fn days_seconds(layout: Layout, connection: Connection, mix: [Demand]) -> F6
   require all_fit(mix, layout.size())
 
   mix.sum(demand => demand.seconds(layout, connection))
+}
+
+// A day's wait once Zarr has padded the layout, or none if padding changes nothing that it fetches.
+pub fn days_seconds_in_zarr(layout: Layout, connection: Connection, mix: [Demand]) -> F64? {
+  require all_fit(mix, layout.size())
+
+  if fetched_in_zarr(layout, mix) is none { return none }
+  days_seconds(layout.padded(), connection, mix)
 }

@@ -8,7 +8,7 @@ import ./brackets { Bracket, Line }
 import ./brief { Brief }
 import ./candidates { Candidate }
 import ./layout { checksum_bytes, index_entry_bytes }
-import ./mix { Demand }
+import ./mix { Demand, who_come }
 import ./span { Length }
 
 // A try is about a tenth of a microsecond's work.
@@ -21,7 +21,7 @@ const last_gain = 0.1
 const strip_penalty = 0.1
 
 pub fn mix_search(brief: Brief, all: [Demand]) -> Candidate? {
-  mix = all.filter(demand => demand.times > 0)
+  mix = who_come(all)
   bounds = Bounds(brief)
   lines = per_axis(axis => Line(brief, bounds, mix, axis))
   [time, height, latitude, longitude] =

@@ -2,11 +2,11 @@
 import worker
 import ../editor
 import ../rules/brief { Brief, Rated }
-import ../rules/layout { Layout }
-import ../rules/mix { Demand, days_seconds, fetched_in_zarr }
+import ../rules/mix { Demand }
 import ../rules/offer { Offer, advise, best_offer }
 import ../words
-import ./suggestions { NothingFits, ShapeRows }
+import ./figures { ShapeRows, WaitRows }
+import ./suggestions { NothingFits }
 
 // A slider that is moving changes the question more often than this, and so starts no search.
 const pause = 100ms
@@ -15,7 +15,7 @@ const pause = 100ms
 data Question { brief: Brief, mix: List<Demand> }
 data Answer { question: Question, best: Offer? }
 
-live question = Question { brief: editor.brief, mix: editor.mix.filter(demand => demand.times > 0) }
+live question = Question { brief: editor.brief, mix: editor.coming }
 
 var latest: Answer? = none
 
@@ -51,15 +51,11 @@ pub view BestForMix() {
 }
 
 view Offered(offer: Offer) {
-  present = days_seconds(editor.layout, editor.brief.connection, @question.mix)
-
   <dl class="figures">
     <ShapeRows layout={offer.layout}/>
-    <dt>"Day's wait"</dt>
-    <dd>"≈ {words.wait(offer.seconds)}"</dd>
-    <WaitInZarr layout={offer.layout}/>
+    <WaitRows layout={offer.layout} seconds={offer.seconds}/>
     <dt>"Present wait"</dt>
-    <dd>"≈ {words.wait(present)}"</dd>
+    <dd>"≈ {words.wait(editor.days_wait)}"</dd>
   </dl>
   if not editor.brief.limits.allow_padded_too(editor.layout) {
     <small class="muted">
@@ -70,11 +66,4 @@ view Offered(offer: Offer) {
   <button class="primary" on.click={editor.adopt(offer.layout)}>
     "Use this shape for your mix"
   </button>
-}
-
-pub view WaitInZarr(layout: Layout) {
-  if fetched_in_zarr(layout, @question.mix) is not none {
-    <dt>"Day's wait in Zarr"</dt>
-    <dd>"≈ {words.wait(days_seconds(layout.padded(), editor.brief.connection, @question.mix))}"</dd>
-  }
 }

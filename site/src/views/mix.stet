@@ -5,9 +5,11 @@ import ../editor
 import ../rules/mix { most_times }
 import ../rules/roster { Seat }
 import ../words
-import ./best_for_mix { BestForMix, WaitInZarr }
+import ./best_for_mix { BestForMix }
+import ./figures { WaitRows }
 import ./inputs { CountField }
 
+// Each seat's part of the day's wait.
 live waits = editor.mix.map(demand => demand.seconds(editor.layout, editor.brief.connection))
 
 pub view Mix() {
@@ -19,7 +21,7 @@ pub view Mix() {
     <div class="mix">
       <Counts/>
       <div class="outcome">
-        if editor.mix.all(demand => demand.times == 0) {
+        if editor.coming.is_empty() {
           <p class="alert" id="no-counts">"Give at least one reader a count above 0."</p>
         } else {
           <Day/>
@@ -77,9 +79,7 @@ view Day() {
 
   <h3>"A day with the layout in use"</h3>
   <dl id="day" class="figures">
-    <dt>"Day's wait"</dt>
-    <dd>"≈ {words.wait(@waits.sum())}"</dd>
-    <WaitInZarr layout={editor.layout}/>
+    <WaitRows layout={editor.layout} seconds={editor.days_wait}/>
     <dt>"Fetched"</dt>
     <dd>{words.bytes_big(day.fetched_bytes)}</dd>
     <dt>"Wasted"</dt>

@@ -1,11 +1,10 @@
 // The limits on files, and the shapes that keep to them.
 import ../editor
-import ../measures
 import ../rules/brief { Rated }
 import ../rules/connection { Connection }
-import ../rules/layout { Layout }
 import ../rules/suggest { fairest, suggest }
 import ../words
+import ./figures { ShapeRows }
 import ./inputs { BytesField, CountField, Slider }
 import ./tradeoff { Tradeoff }
 
@@ -111,17 +110,6 @@ view SuggestedShape(rated: Rated) {
   <button class="primary" disabled={layout == editor.layout} on.click={editor.adopt(layout)}>
     if layout == editor.layout { "This shape is in use" } else { "Use this shape" }
   </button>
-}
-
-pub view ShapeRows(layout: Layout) {
-  <dt>"Chunk"</dt>
-  <dd>{measures.dimensions(layout.chunk())}</dd>
-  <dt>"Chunks in a file"</dt>
-  <dd>{measures.dimensions(layout.per_file())}</dd>
-  <dt>"Files"</dt>
-  <dd>{words.exact(layout.file_count())}</dd>
-  <dt>"Largest file"</dt>
-  <dd>{words.bytes(layout.largest_file_bytes())}</dd>
 }
 
 pub view NothingFits(...p) {
