@@ -9,7 +9,7 @@ import ./rules/mix { Bill, Demand, days_bill, fetched_in_zarr, who_come }
 import ./rules/packing { Kelvin, coldest, hottest, packing_for }
 import ./rules/plan { Plan }
 import ./rules/roster { Seat }
-import ./words { counted_big, exact }
+import ./words { Whole, counted, exact }
 
 pub fn specification(plan: Plan) -> Text {
   var sections = [
@@ -29,11 +29,9 @@ fn section(title: Str, rows: [(Str, Text)]) -> Text {
   "{title}\n{lines.join("\n")}"
 }
 
-fn size(bytes: i128) -> Text { big_size(Integer.from_i128(bytes)) }
-
-fn big_size(bytes: Integer) -> Text {
-  in_full = counted_big(bytes, "byte")
-  if bytes.sub_int(1000).sign() < 0 { in_full } else { "{in_full} ({words.bytes_big(bytes)})" }
+fn size(bytes: any Whole) -> Text {
+  in_full = counted(bytes, "byte")
+  if bytes.nearest_float() < 1000.0 { in_full } else { "{in_full} ({words.bytes(bytes)})" }
 }
 
 fn kelvins(amount: Kelvin) -> Text { amount.text().without_trailing_zeros() }
@@ -113,13 +111,13 @@ fn mix_section(layout: Layout, mix: [Demand]) -> Text {
 fn cost_rows(bill: Bill, in_zarr: Integer?) -> List<(Str, Text)> {
   wasted = bill.wasted_bytes()
   var rows: List<(Str, Text)> = [
-    ("Touches", "{counted_big(bill.chunks, "chunk")} in {counted_big(bill.files, "file")}"),
-    ("Asks for", big_size(bill.wanted_bytes)),
-    ("Fetches", big_size(bill.fetched_bytes)),
-    ("Wastes", "{big_size(wasted)}, {words.percent_big(wasted, bill.fetched_bytes)}"),
+    ("Touches", "{counted(bill.chunks, "chunk")} in {counted(bill.files, "file")}"),
+    ("Asks for", size(bill.wanted_bytes)),
+    ("Fetches", size(bill.fetched_bytes)),
+    ("Wastes", "{size(wasted)}, {words.percent(wasted, bill.fetched_bytes)}"),
   ]
 
-  if in_zarr is some(bytes) { rows.push(("Fetches in Zarr", big_size(bytes))) }
+  if in_zarr is some(bytes) { rows.push(("Fetches in Zarr", size(bytes))) }
   rows
 }
 

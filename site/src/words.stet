@@ -4,26 +4,40 @@ import big { Integer }
 const byte_units: List<Text> = ["B", "kB", "MB", "GB", "TB", "PB", "EB", "ZB", "YB", "RB", "QB"]
 const large_names: List<Text> = ["million", "billion", "trillion"]
 
-// Every digit, as in "1,234,567".
-pub fn exact(number: i128) -> Text { in_threes("{number}") }
+// A whole number of any size. Only a day's totals need an Integer, which is much slower.
+pub trait Whole: Shown {
+  nearest_float(self) -> F64
 
-pub fn exact_big(number: Integer) -> Text { in_threes("{number}") }
+  // It subtracts before it rounds, so that a small rest isn't lost.
+  rest_after(self, part: Self) -> F64
+}
+
+Int is Whole {
+  fn nearest_float(self) -> F64 { F64(self) }
+  fn rest_after(self, part: Int) -> F64 { F64(self - part) }
+}
+
+i128 is Whole {
+  fn nearest_float(self) -> F64 { F64(self) }
+  fn rest_after(self, part: i128) -> F64 { F64(self - part) }
+}
+
+Integer is Whole {
+  fn nearest_float(self) -> F64 { @to_float() else panic("a day's bytes are under 1e42") }
+  fn rest_after(self, part: Integer) -> F64 { @sub(part).nearest_float() }
+}
+
+// Every digit, as in "1,234,567".
+pub fn exact(number: any Whole) -> Text { in_threes("{number}") }
 
 fn in_threes(digits: Str) -> Text {
   if digits.size <= 3 { return digits }
   "{in_threes(digits[..digits.size - 3])},{digits[digits.size - 3..]}"
 }
 
-pub fn counted(number: i128, noun: Str) -> Text { with_noun(exact(number), noun) }
-
-pub fn counted_big(number: Integer, noun: Str) -> Text { with_noun(exact_big(number), noun) }
-
-fn with_noun(number: Str, noun: Str) -> Text {
-  if number == "1" { "1 {noun}" } else { "{number} {noun}s" }
-}
-
-fn nearest_float(number: Integer) -> F64 {
-  number.to_float() else panic("a day's bytes are under 1e42")
+pub fn counted(number: any Whole, noun: Str) -> Text {
+  digits = exact(number)
+  if digits == "1" { "1 {noun}" } else { "{digits} {noun}s" }
 }
 
 // Three significant digits, without trailing zeros.
@@ -43,12 +57,8 @@ fn in_thousands(number: F64, most: Int) -> (Text, Int) {
   (rounded(scaled), times)
 }
 
-pub fn bytes(count: i128) -> Text { with_byte_unit(F64(count)) }
-
-pub fn bytes_big(count: Integer) -> Text { with_byte_unit(nearest_float(count)) }
-
-fn with_byte_unit(count: F64) -> Text {
-  (digits, times) = in_thousands(count, byte_units.size - 1)
+pub fn bytes(count: any Whole) -> Text {
+  (digits, times) = in_thousands(count.nearest_float(), byte_units.size - 1)
   "{digits} {byte_units[times]}"
 }
 
@@ -70,10 +80,8 @@ pub fn wait(seconds: F64) -> Text {
   if days < 730.0 { "{rounded(days)} days" } else { "{brief(days / 365.25)} years" }
 }
 
-pub fn percent(part: i128, whole: i128) -> Text { share(F64(part), F64(whole - part)) }
-
-pub fn percent_big(part: Integer, whole: Integer) -> Text {
-  share(nearest_float(part), nearest_float(whole.sub(part)))
+pub fn percent<T: Whole>(part: T, whole: T) -> Text {
+  share(part.nearest_float(), whole.rest_after(part))
 }
 
 // Rounding never turns a little into none, or nearly all into all.

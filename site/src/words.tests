@@ -29,6 +29,14 @@ expect percent(99_999, 100_000) == ">99.9%"
 expect share(1e40, 0.02) == ">99.9%"
 expect share(0.02, 0.0) == "100%"
 
+test "a number is written the same way, whichever type holds it" (part: Size, rest: Size) {
+  whole = part + rest + 1
+  (wide, big) = (i128(whole), Integer.from_int(whole))
+  expect counted(wide, "file") == counted(whole, "file") == counted(big, "file")
+  expect bytes(wide) == bytes(whole) == bytes(big)
+  expect percent(i128(part), wide) == percent(part, whole) == percent(Integer.from_int(part), big)
+}
+
 expect read_count(" 36,525 ") == 36_525
 expect read_count(each("", "-3", "1,5", "2.5", "ten", "99999999999999999999")) is none
 

@@ -81,8 +81,8 @@ view Day() {
   <dl id="day" class="figures">
     <WaitRows layout={editor.layout} seconds={editor.days_wait}/>
     <dt>"Fetched"</dt>
-    <dd>{words.bytes_big(day.fetched_bytes)}</dd>
+    <dd>{words.bytes(day.fetched_bytes)}</dd>
     <dt>"Wasted"</dt>
-    <dd>"{words.bytes_big(wasted)} ({words.percent_big(wasted, day.fetched_bytes)})"</dd>
+    <dd>"{words.bytes(wasted)} ({words.percent(wasted, day.fetched_bytes)})"</dd>
   </dl>
 }
