@@ -1,7 +1,14 @@
 // The plan that is being worked on, and every way to change it.
+//
+// A change isn't a step for Undo, or in the address, until `settle` is called. A change that comes
+// from a field or a slider leaves that to `Page`, which settles once the field's event has bubbled
+// up to it or the slider is let go. That's what makes a whole drag one step. A button's click sends
+// no such event, so a change that comes from a button calls `settle` itself.
 import extra/undo
+import widgets/toasts
 import ./link
-import ./rules/archive { Cadence, Sample }
+import ./measures
+import ./rules/archive { Archive, Cadence, Sample }
 import ./rules/axes { Axis }
 import ./rules/connection { Connection }
 import ./rules/cut { Edges }
@@ -10,8 +17,10 @@ import ./rules/limits { Limit }
 import ./rules/mix { Times, days_seconds, who_come }
 import ./rules/plan { Plan }
 import ./rules/region { Region }
+import ./rules/regrid { altered_seats }
 import ./rules/roster { Seat, reader_in }
 import ./rules/span { Length, Position }
+import ./words
 
 pub var current = first_plan()
 
@@ -91,11 +100,34 @@ pub fn watch(chosen: Seat) {
 
 pub fn stand_on(axis: Axis) { @upright = axis }
 
+// These come from fields and sliders, and so don't settle.
+
 pub fn load(sample: Sample) { switch_to(Plan.starting_from(sample)) }
 
-pub fn set_size(axis: Axis, size: Length) { @current.brief.archive.size.set(axis, size) }
+pub fn set_size(axis: Axis, size: Length) {
+  var grid = @archive
+  grid.size.set(axis, size)
+  regrid(axis, grid)
+}
 
-pub fn set_cadence(cadence: Cadence) { @current.brief.archive.cadence = cadence }
+pub fn set_cadence(cadence: Cadence) { regrid(:time, Archive { ..@archive, cadence }) }
+
+// Changes the grid along one axis, and warns of each request of hers that then covers something
+// else.
+fn regrid(axis: Axis, take grid: Archive) {
+  before = replace(edit @current.brief.archive, grid)
+  alterations = altered_seats(@current, axis, before).map(seat => {
+    place = measures.place(@archive, axis, @current.request(seat).at(axis))
+    "“{@roster.name(seat)}” now covers {place}."
+  })
+
+  if alterations.is_empty() { return }
+  toasts.show(
+    "That changed {words.counted(alterations.size, "request")} of yours. {alterations.join(" ")}",
+    kind: :warning,
+    duration: 10s,
+  )
+}
 
 pub fn set_chunk(axis: Axis, length: Length) { @current.chunk.set(axis, length) }
 
@@ -111,6 +143,18 @@ pub fn resize_request(axis: Axis, length: Length) { @current.resize_request(@sea
 
 pub fn cover_region(region: Region) { @current.cover_region(@seat, region) }
 
+pub fn rename_request(typed: Str) { @current.roster.rename(@seat, typed) }
+
+pub fn set_times(seat: Seat, times: Times) { @current.roster.set_times(seat, times) }
+
+pub fn limit_files(count: Limit) { @current.brief.limits.files = count }
+
+pub fn limit_file_bytes(bytes: Limit) { @current.brief.limits.file_bytes = bytes }
+
+pub fn set_connection(connection: Connection) { @current.brief.connection = connection }
+
+// The rest come from buttons, and so settle.
+
 pub fn add_request() {
   box = @request
   @current.roster.add(box)
@@ -124,16 +168,6 @@ pub fn remove_request() {
   switch_to(plan)
   settle()
 }
-
-pub fn rename_request(typed: Str) { @current.roster.rename(@seat, typed) }
-
-pub fn set_times(seat: Seat, times: Times) { @current.roster.set_times(seat, times) }
-
-pub fn limit_files(count: Limit) { @current.brief.limits.files = count }
-
-pub fn limit_file_bytes(bytes: Limit) { @current.brief.limits.file_bytes = bytes }
-
-pub fn set_connection(connection: Connection) { @current.brief.connection = connection }
 
 pub fn adopt(suggested: Layout) {
   @current.adopt(suggested)

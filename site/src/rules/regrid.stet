@@ -7,6 +7,10 @@ import ./plan { Plan }
 import ./roster { Seat }
 import ./span { Length, Span }
 
+pub fn altered_seats(plan: Plan, axis: Axis, before: Archive) -> List<Seat> {
+  plan.roster.seats().filter(seat => is_altered(plan, seat, axis, before))
+}
+
 // A cell's width, in a unit that measures the cells of both archives exactly.
 fn cell_width(axis: Axis, archive: Archive, other: Archive) -> Length {
   match axis {
@@ -37,7 +41,7 @@ spec fn are_alike(axis: Axis, was: Span, before: Archive, now: Span, after: Arch
 
 // Whether a request of hers covered other times, levels or degrees in the archive as it was before.
 // One with no box of its own follows the grid, as the fixed readers do, and doesn't count.
-pub fn is_altered(plan: Plan, seat: Seat, axis: Axis, before: Archive) -> Bool {
+fn is_altered(plan: Plan, seat: Seat, axis: Axis, before: Archive) -> Bool {
   require seat < plan.roster.size()
   spec earlier = Plan { ..plan, brief: Brief { ..plan.brief, archive: before } }
   spec counted = earlier.request(seat).at(axis)

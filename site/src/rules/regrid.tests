@@ -40,8 +40,7 @@ test "a request is named just when its hours, levels or degrees differ" (
   (before, after) = (plan_on(first, wishes), plan_on(second, wishes))
   for axis in Axis.all {
     expected: List<Seat> = if covered(before, axis) == covered(after, axis) { [] } else { [5] }
-    expect after.roster.seats().filter(seat => is_altered(after, seat, axis, before.brief.archive))
-      == expected
+    expect altered_seats(after, axis, before.brief.archive) == expected
   }
 }
 

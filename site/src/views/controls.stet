@@ -1,12 +1,10 @@
 // The panel where the curator describes the archive and shapes its chunks.
-import widgets/toasts
 import ../editor
 import ../measures
 import ../rules/archive { Cadence, Sample }
 import ../rules/axes { Axis }
 import ../rules/cut { Cut, Edges }
 import ../rules/layout { Precision }
-import ../rules/regrid { is_altered }
 import ../rules/span { max_length }
 import ../words
 import ./inputs { CountField, LengthSlider }
@@ -23,25 +21,6 @@ pub view Controls() {
     <FileControls/>
     <NumberControls/>
   </aside>
-}
-
-// Changes the grid along one axis, and warns of each request of hers that then covers something
-// else.
-fn regrid(axis: Axis, change: fn()) {
-  before = copy editor.archive
-  change()
-  alterations = editor.roster.seats().filter_map(seat => {
-    if not is_altered(editor.current, seat, axis, before) { return none }
-    place = measures.place(editor.archive, axis, editor.current.request(seat).at(axis))
-    "“{editor.roster.name(seat)}” now covers {place}."
-  })
-
-  if alterations.is_empty() { return }
-  toasts.show(
-    "That changed {words.counted(alterations.size, "request")} of yours. {alterations.join(" ")}",
-    kind: :warning,
-    duration: 10s,
-  )
 }
 
 view ArchiveControls() {
@@ -67,14 +46,14 @@ view ArchiveControls() {
               name="{axis.label} size"
               count={editor.archive.size.at(axis)}
               most={max_length}
-              on.pick={regrid(axis, () => editor.set_size(axis, value))}
+              on.pick={editor.set_size(axis, value)}
             />
           </label>
         }
         <select
           aria-label="Time step"
           value={editor.archive.cadence}
-          on.change={regrid(:time, () => editor.set_cadence(value))}
+          on.change={editor.set_cadence(value)}
         >
           for cadence in Cadence.all { <option value={cadence.name}>{cadence.label}</option> }
         </select>
