@@ -2,7 +2,7 @@
 // axis. The search takes the most hopeful range, and keeps to its better half until one chunk is
 // left, which it tries in every shape of file. Its waits are floats, and offer.stet checks its
 // answer.
-import ./axes { Axis, PerAxis, Shape, per_axis }
+import ./axes { Axis, PerAxis, Shape, per_axis, shape }
 import ./bounds { Bounds }
 import ./brackets { Bracket, Line }
 import ./brief { Brief }
@@ -23,7 +23,13 @@ const strip_penalty = 0.1
 pub fn mix_search(brief: Brief, all: [Demand]) -> Candidate? {
   mix = who_come(all)
   bounds = Bounds(brief)
-  lines = per_axis(axis => Line(brief, bounds, mix, axis))
+  lines = PerAxis {
+    time: Line(brief, bounds, mix, :time),
+    height: Line(brief, bounds, mix, :height),
+    latitude: Line(brief, bounds, mix, :latitude),
+    longitude: Line(brief, bounds, mix, :longitude),
+  }
+
   [time, height, latitude, longitude] =
     Axis.all.filter_map(axis => lines.borrow(axis).bracket(bounds)) else return none
 
@@ -255,11 +261,18 @@ fn Search.keep(edit self, sides: Sides, per_file: PerAxis<F64>, score: F64) {
   if score >= @to_beat { return }
   @to_beat = score
   @best = Candidate {
-    chunk: whole_shape(axis => sides.at(axis).shortest),
-    per_file: whole_shape(axis => per_file.at(axis)),
+    chunk: whole_shape(per_axis(axis => sides.at(axis).shortest)),
+    per_file: whole_shape(per_file),
   }
 }
 
-fn whole_shape(side: fn(Axis) -> F64) -> Shape {
-  per_axis(axis => Length(side(axis).to_int() else panic("a side is a whole number")))
+fn whole_shape(sides: PerAxis<F64>) -> Shape {
+  shape(
+    as_length(sides.time),
+    as_length(sides.height),
+    as_length(sides.latitude),
+    as_length(sides.longitude),
+  )
 }
+
+fn as_length(side: F64) -> Length { Length(side.to_int() else panic("a side is a whole number")) }

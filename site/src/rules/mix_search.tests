@@ -1,5 +1,5 @@
 import ./archive { Sample }
-import ./axes { Request, shape }
+import ./axes { Request }
 import ./connection { Connection }
 import ./cost { fitted_request }
 import ./cut { Edges }
