@@ -1,6 +1,6 @@
 import test_tabs { BrowserTab, css, open_tab, role, wait }
 import ./helpers {
-  enter, open_month, open_on_touch_screen, open_still, press_and_release, scroll_to,
+  enter, open_month, open_on_touch_screen, open_still, press_and_release, scroll_to, select,
 }
 
 with test_tabs
@@ -79,7 +79,7 @@ test "the page fits a phone, even with petabytes and a request of one's own" {
   tab = open_still()
   tab.resize(360, 740)
   tab.type("Archive", "An hourly century at 1 km")
-  tab.click(css(".reader-name", text: "Your own request"))
+  select(tab, "Your own request")
   expect not tab.overflows_horizontally(css("html"))
 }
 

@@ -1,15 +1,26 @@
 import json
+import ./helpers { section_titled, sections, titles, vastest_plan }
 import ./rules/archive { Sample }
-import ./rules/axes { per_axis, shape }
+import ./rules/axes { shape }
 import ./rules/mix { Times }
 import ./rules/roster { Roster }
-import ./rules/span { Span }
+
+test "the specification has the layout, then each reader in its seat, and then the day" {
+  var plan = Plan.starting_from(:classroom)
+  plan.roster.add(plan.request(2))
+  expect titles(specification(plan)) == [
+    "LAYOUT SPECIFICATION", "Archive", "Chunks", "Files, apart from metadata", "One day's map",
+    "One town's century", "A Pacific decade", "A balloon's year", "Your own request", "Request 2",
+    "A day's mix",
+  ]
+}
 
 test "the specification of a small archive matches a count by hand" {
   // There are 5 × 3 × 3 × 4 chunks, of which 4 × 3 × 2 × 3 are full.
-  sections = specification(Plan.starting_from(:classroom)).split_text("\n\n").list()
-  expect sections.size == 10
-  expect sections[1..5].join("\n") == """
+  paper = specification(Plan.starting_from(:classroom))
+  expect sections(paper).size == 10
+  first = ["Archive", "Chunks", "Files, apart from metadata", "One day's map"]
+  expect first.map(title => section_titled(paper, title)).join("\n") == """
     Archive
       Shape             30 × 3 × 9 × 18
       Time step         Every day
@@ -57,7 +68,8 @@ fn month_stored_short(file_bytes: Int) -> Plan {
 }
 
 test "chunks that are stored short also get the sizes that Zarr would write" {
-  expect specification(month_stored_short(5000)).split_text("\n\n").list()[3] == """
+  paper = specification(month_stored_short(5000))
+  expect section_titled(paper, "Files, apart from metadata") == """
     Files, apart from metadata
       Chunks in a file  1 × 1 × 3 × 4 = 12
       Count             15, within the limit of 50
@@ -81,11 +93,11 @@ test "there are no rows for Zarr if chunks are padded, or none is partial" {
 test "a reader over the seam, of chunks that are stored short, matches a count by hand" {
   var plan = Plan.starting_from(:classroom)
   plan.brief.edges = :trimmed
-  sections = specification(plan).split_text("\n\n").list()
-  expect sections[2].contains("108, stored short\n")
+  paper = specification(plan)
+  expect section_titled(paper, "Chunks").contains("108, stored short\n")
 
   // It wants 30 × 3 × 6 values. Its 5 × 2 × 2 chunks hold 30 × 8 × 8, or 35 × 8 × 10 in Zarr.
-  expect sections[6] == """
+  expect section_titled(paper, "A Pacific decade") == """
     A Pacific decade
       Covers            days 1 to 30; level 1; 30°N to 30°S; 140°E to 100°W, over the seam
       Touches           20 chunks in 5 files
@@ -102,13 +114,11 @@ fn with_counts(take plan: Plan, counts: [Times]) -> Plan {
   plan
 }
 
-fn last_section(plan: Plan) -> Text {
-  specification(plan).trim().split_text("\n\n").list().last() else panic("there are sections")
-}
+fn days_section(plan: Plan) -> Text { section_titled(specification(plan), "A day's mix") }
 
 test "a day's mix is each reader's costs times its count" {
   month = Plan.starting_from(:classroom)
-  expect last_section(month) == """
+  expect days_section(month) == """
     A day's mix
       Requests          5
       Touches           62 chunks in 31 files
@@ -119,7 +129,7 @@ test "a day's mix is each reader's costs times its count" {
 
   plan = with_counts(month, [10, 3, 0, 2, 1])
   expect rows(specification(plan), "Times a day") == ["10", "3", "0", "2", "1"]
-  expect last_section(plan) == """
+  expect days_section(plan) == """
     A day's mix
       Requests          16
       Touches           175 chunks in 60 files
@@ -133,7 +143,7 @@ test "an added request is paid for in full, though it overlaps the others" {
   var plan = Plan.starting_from(:classroom)
   plan.roster.add(plan.request(2))
   plan.resize_request(5, :longitude, 18)
-  expect last_section(with_counts(plan, [10, 3, 0, 2, 1, 4])) == """
+  expect days_section(with_counts(plan, [10, 3, 0, 2, 1, 4])) == """
     A day's mix
       Requests          20
       Touches           335 chunks in 80 files
@@ -146,9 +156,10 @@ test "an added request is paid for in full, though it overlaps the others" {
 test "of the century's readers, only the town reaches the short last chunk" {
   var plan = Plan.starting_from(:century)
   plan.brief.edges = :trimmed
-  sections = specification(plan).split_text("\n\n").list()
-  expect sections.filter(text => text.contains("Fetches in Zarr")) == [sections[5], sections[9]]
-  expect sections[5] == """
+  paper = specification(plan)
+  (town, day) = (section_titled(paper, "One town's century"), days_section(plan))
+  expect sections(paper).filter(text => text.contains("Fetches in Zarr")) == [town, day]
+  expect town == """
     One town's century
       Covers            days 1 to 36,525; level 1; 1°S to 2°S; 36°E to 37°E
       Touches           11 chunks in 11 files
@@ -158,8 +169,8 @@ test "of the century's readers, only the town reaches the short last chunk" {
       Fetches in Zarr   216,810,000 bytes (217 MB)
       Times a day       1
     """
-  expect figures(sections[9], "Fetches") == ["2365335000"]
-  expect figures(sections[9], "Fetches in Zarr") == ["2384910000"]
+  expect figures(day, "Fetches") == ["2365335000"]
+  expect figures(day, "Fetches in Zarr") == ["2384910000"]
 
   // A reader that never comes keeps its row, and the day then has none.
   plan.roster.set_times(1, 0)
@@ -168,9 +179,9 @@ test "of the century's readers, only the town reaches the short last chunk" {
 
 fn expect_zarr_to_fetch_as_padded(take plan: Plan) {
   plan.brief.edges = :padded
-  padded = specification(plan).split_text("\n\n").map(part => Text(part))
+  padded = sections(specification(plan))
   plan.brief.edges = :trimmed
-  for i, short in specification(plan).split_text("\n\n").list() {
+  for i, short in sections(specification(plan)) {
     fetches = rows(padded[i], "Fetches")
     expect rows(short, "Fetches in Zarr")
       == if rows(short, "Fetches") == fetches { [] } else { fetches }
@@ -185,19 +196,11 @@ test "what's fetched in Zarr is what Padded fetches, and is given just where it 
 
 test "so it is for each sample, and beyond what 128 bits hold" {
   for sample in Sample.all { expect_zarr_to_fetch_as_padded(Plan.starting_from(sample)) }
-  expect_zarr_to_fetch_as_padded(with_counts(whole_vast_archive(), [0, 0, 0, 0, 1_000_000]))
-}
-
-fn whole_vast_archive() -> Plan {
-  whole = per_axis(_ => Span { start: 0, length: 100_000_000 })
-  var plan = Plan { ..Plan.starting_from(:classroom), roster: Roster(box: whole) }
-  plan.brief.archive.size = shape(100_000_000, 100_000_000, 100_000_000, 100_000_000)
-  plan.brief.precision = :float64
-  plan
+  expect_zarr_to_fetch_as_padded(with_counts(vastest_plan(), [0, 0, 0, 0, 1_000_000]))
 }
 
 test "a day's bytes have every digit, beyond what 128 bits hold" {
-  day = last_section(with_counts(whole_vast_archive(), [0, 0, 0, 0, 1_000_000]))
+  day = days_section(with_counts(vastest_plan(), [0, 0, 0, 0, 1_000_000]))
   expect rows(day, "Requests") == ["1,000,000"]
   expect rows(day, "Asks for") == ["800{",000".repeat(12)} bytes (800000000 QB)"]
   expect rows(day, "Fetches") == ["800,000,040{",000".repeat(10)} bytes (800000040 QB)"]
@@ -205,9 +208,9 @@ test "a day's bytes have every digit, beyond what 128 bits hold" {
 }
 
 test "so do its chunks and files" {
-  var plan = Plan { ..whole_vast_archive(), chunk: shape(1, 1, 1, 1), per_file: shape(1, 1, 1, 1) }
+  var plan = Plan { ..vastest_plan(), chunk: shape(1, 1, 1, 1), per_file: shape(1, 1, 1, 1) }
   for _ in 0..5 { plan.roster.add(plan.request(4)) }
-  day = last_section(
+  day = days_section(
     with_counts(plan, List.filled_by(10, seat => Times(if seat < 4 { 0 } else { 1_000_000 })))
   )
   expect rows(day, "Touches") == ["600{",000".repeat(12)} chunks in 600{",000".repeat(12)} files"]
@@ -215,8 +218,8 @@ test "so do its chunks and files" {
 }
 
 test "with every count at 0, each reader has its section and the day has none" {
-  plan = with_counts(whole_vast_archive(), [0, 0, 0, 0, 0])
-  expect last_section(plan).starts_with("Your own request\n")
+  plan = with_counts(vastest_plan(), [0, 0, 0, 0, 0])
+  expect titles(specification(plan)).last() == "Your own request"
   expect rows(specification(plan), "Times a day") == ["0", "0", "0", "0", "0"]
 }
 

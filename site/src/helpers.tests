@@ -1,4 +1,8 @@
 import test_tabs { BrowserTab, css, open_blank_tab, open_tab, wait }
+import ./rules/axes { per_axis, shape }
+import ./rules/plan { Plan }
+import ./rules/roster { Roster }
+import ./rules/span { Span }
 
 // Opens the page with the cube standing still.
 pub fn open_still(address: Str = "/") -> BrowserTab {
@@ -46,4 +50,34 @@ pub fn press_and_release(tab: BrowserTab, button: Str) {
   tab.pointer_down()
   wait(80ms)
   tab.pointer_up()
+}
+
+// The largest archive that there can be, with a request of her own for all of it.
+pub fn vastest_plan() -> Plan {
+  whole = per_axis(_ => Span { start: 0, length: 100_000_000 })
+  var plan = Plan { ..Plan.starting_from(:classroom), roster: Roster(box: whole) }
+  plan.brief.archive.size = shape(100_000_000, 100_000_000, 100_000_000, 100_000_000)
+  plan.brief.precision = :float64
+  plan
+}
+
+// The sections of a layout.txt, each of which begins with its title.
+pub fn sections(paper: Str) -> List<Text> {
+  paper.trim().split_text("\n\n").map(part => Text(part))
+}
+
+pub fn titles(paper: Str) -> List<Text> { sections(paper).map(part => Text(part.cut('\n').0)) }
+
+pub fn section_titled(paper: Str, title: Str) -> Text {
+  [found] = sections(paper).filter(part => part.starts_with("{title}\n"))
+    else panic("just one section has that title")
+
+  found
+}
+
+// Downloads layout.txt, and returns one section of it.
+pub fn downloaded_section(tab: BrowserTab, title: Str) -> Text {
+  tab.click("Download")
+  file = tab.downloads().last() else panic("it was just downloaded")
+  section_titled(file.text(), title)
 }

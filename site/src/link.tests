@@ -1,5 +1,5 @@
 import test_tabs { css }
-import ./helpers { open_still }
+import ./helpers { open_still, select }
 
 // The month as the page wrote it before it had a roster, but for the closing brace.
 const month = """
@@ -22,7 +22,7 @@ test "an old link opens with its own request" with test_tabs {
   expect not tab.is_visible(css("#damaged-link"))
   expect tab.texts(css(".reader-name"))[4..] == ["Your own request"]
   for name in tab.texts(css(".reader-name")) { expect tab.value("{name} times a day") == "1" }
-  tab.click(css(".reader-name", text: "Your own request"))
+  select(tab, "Your own request")
   expect tab.is_disabled("Remove")
   expect tab.texts(css(".place")) == ["days 3 to 12", "level 1", "90°N to 30°N", "20°W to 40°E"]
 }

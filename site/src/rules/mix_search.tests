@@ -3,6 +3,7 @@ import ./axes { Request }
 import ./connection { Connection }
 import ./cost { fitted_request }
 import ./cut { Edges }
+import ./helpers { shapes_up_to }
 import ./layout { Layout, Precision }
 import ./limits { Limits }
 import ./mix { Times, days_seconds }
@@ -119,23 +120,6 @@ fn demand_for(wish: Wish, size: Shape) -> Demand {
 
 fn mix_for(first: Wish, others: [Wish], size: Shape) -> List<Demand> {
   ([first].list() + others[..min(others.size, 9)]).map(wish => demand_for(wish, size))
-}
-
-fn shapes_up_to(most: Shape) -> List<Shape> {
-  var shapes = List<Shape>()
-  for i in 0..most.time * most.height * most.latitude * most.longitude {
-    (row, level) = (i / most.longitude, i / most.longitude / most.latitude)
-    shapes.push(
-      shape(
-        level / most.height + 1,
-        level % most.height + 1,
-        row % most.latitude + 1,
-        i % most.longitude + 1,
-      )
-    )
-  }
-
-  shapes
 }
 
 test "the answer is within 15% of every layout of a tiny archive, and there's one if any fits" (

@@ -1,5 +1,6 @@
 import ./archive { Archive, Cadence }
-import ./axes { PerAxis, Shape, per_axis }
+import ./axes { PerAxis, per_axis }
+import ./helpers { shapes_up_to }
 import ./layout { Layout, Precision }
 import ./limits { Limits }
 import ./plan { Plan }
@@ -40,21 +41,6 @@ fn square_layouts(brief: Brief) -> List<Layout> {
   }
 
   found
-}
-
-fn shapes_up_to(most: Shape) -> List<Shape> {
-  var shapes = List<Shape>()
-  for time in 1..=most.time {
-    for height in 1..=most.height {
-      for latitude in 1..=most.latitude {
-        for longitude in 1..=most.longitude {
-          shapes.push(shape(time, height, latitude, longitude))
-        }
-      }
-    }
-  }
-
-  shapes
 }
 
 test "the fairest shape is within a quarter of every square layout of a tiny archive" (

@@ -1,5 +1,5 @@
 import test_tabs { BrowserTab, css, wait }
-import ../helpers { enter, open_month, open_still, select, set_counts }
+import ../helpers { downloaded_section, enter, open_month, open_still, select, set_counts }
 
 with test_tabs
 
@@ -72,14 +72,13 @@ test "an offer that relies on a short last chunk says what a day waits in Zarr" 
 
   tab.click(use)
   expect tab.texts(css("#day dd"))[..2] == waits
-  tab.click("Download")
-  sections = tab.downloads()[0].text().split_text("\n\n").map(part => Text(part))
-  for (i, fetched, in_zarr) in [
-    (8, "288,000", "210,326,400"),
-    (9, "9,821,059,200", "2,110,415,097,600"),
+  for (title, fetched, in_zarr) in [
+    ("Your own request", "288,000", "210,326,400"),
+    ("A day's mix", "9,821,059,200", "2,110,415,097,600"),
   ] {
-    expect sections[i].contains("Fetches           {fetched} bytes")
-    expect sections[i].contains("Fetches in Zarr   {in_zarr} bytes")
+    lines = downloaded_section(tab, title)
+    expect lines.contains("Fetches           {fetched} bytes")
+    expect lines.contains("Fetches in Zarr   {in_zarr} bytes")
   }
 }
 

@@ -1,11 +1,11 @@
 import test_tabs { css }
-import ../helpers { enter, open_still }
+import ../helpers { enter, open_still, select }
 
 with test_tabs
 
 test "the Pacific's bytes are explained along each axis" {
   tab = open_still()
-  tab.click(css(".reader-name", text: "A Pacific decade"))
+  select(tab, "A Pacific decade")
 
   // It wants 3,653 × 60 × 120 values, and fetches 2 × 2 × 3 chunks of 19.71 MB.
   expect tab.texts(css(".breakdown dd"))
@@ -40,7 +40,7 @@ test "a ruler counts a partial chunk's padding only if that's stored" {
 
 test "a ruler draws what is asked for inside what is fetched" {
   tab = open_still()
-  tab.click(css(".reader-name", text: "Your own request"))
+  select(tab, "Your own request")
   expect tab.attribute(css(".ruler-latitude .ruler-fetched rect"), "x") == "0"
   expect tab.attribute(css(".ruler-latitude .ruler-asked rect"), "x") == "0.1"
 }

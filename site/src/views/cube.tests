@@ -1,5 +1,5 @@
 import test_tabs { BrowserTab, css, open_blank_tab, open_tab, wait }
-import ../helpers { enter, open_still }
+import ../helpers { enter, open_still, select }
 
 with test_tabs
 
@@ -29,7 +29,7 @@ test "a day's map lights a decade of the whole world" {
 
 test "a town lights one column through time, and one level of height" {
   tab = open_still()
-  tab.click(css(".reader-name", text: "One town's century"))
+  select(tab, "One town's century")
   expect pane(tab, ".fetched .face-map") == [500.0, 500.0, 125.0, 167.0]
   expect pane(tab, ".fetched .face-side") == [500.0, 0.0, 167.0, 1000.0]
   tab.click("Height up")
@@ -38,7 +38,7 @@ test "a town lights one column through time, and one level of height" {
 
 test "the Pacific lights both ends, which are one block once a chunk goes right round" {
   tab = open_still()
-  tab.click(css(".reader-name", text: "A Pacific decade"))
+  select(tab, "A Pacific decade")
   expect pane(tab, ".fetched > g:first-child .face-map") == [0.0, 333.0, 250.0, 333.0]
   expect pane(tab, ".fetched > g:last-child .face-map") == [875.0, 333.0, 125.0, 333.0]
   enter(tab, "Longitude chunk", "360")
@@ -86,7 +86,7 @@ test "a drag turns the cube, and ends when the pointer lifts" {
 
 test "a balloon's column stands on the floor and reaches the top of the cube" {
   tab = open_still()
-  tab.click(css(".reader-name", text: "A balloon's year"))
+  select(tab, "A balloon's year")
   expect tab.is_visible("Height, 17 levels →")
 
   // At the first tilt, the cube's height of 200 is foreshortened to 176.
@@ -102,7 +102,7 @@ fn depth(tab: BrowserTab) -> F64 {
 
 test "a town's block and its outline are in the same place from the east and from the west" {
   tab = open_still()
-  tab.click(css(".reader-name", text: "One town's century"))
+  select(tab, "One town's century")
   outline = ["x", "y", "width"].filter_map(name => tab.attribute(css(".footprint"), name))
   expect outline == ["0.5", "0.5", "0.125"]
   expect depth(tab).is_near(0.375, 1e-9)

@@ -1,10 +1,6 @@
 import json
 import test_tabs { BrowserTab, css, open_tab, wait }
-import ../helpers { enter, open_month, open_still, select, set_counts }
-import ../rules/axes { per_axis, shape }
-import ../rules/plan { Plan }
-import ../rules/roster { Roster }
-import ../rules/span { Span }
+import ../helpers { enter, open_month, open_still, select, set_counts, vastest_plan }
 
 with test_tabs
 
@@ -84,11 +80,7 @@ test "with every count at 0 the panel asks for one, and a sample resets them" {
 
 test "a million readings of the vastest archive are shown" {
   set_time_limit(120s)
-  whole = per_axis(_ => Span { start: 0, length: 100_000_000 })
-  var plan = Plan { ..Plan.starting_from(:classroom), roster: Roster(box: whole) }
-  plan.brief.archive.size = shape(100_000_000, 100_000_000, 100_000_000, 100_000_000)
-  plan.brief.precision = :float64
-  tab = open_still("/?plan={json.encode(plan)}")
+  tab = open_still("/?plan={json.encode(vastest_plan())}")
   set_counts(tab, [0, 0, 0, 0, 1_000_000])
   wait(200ms)
   expect tab.texts(css("#day dd"))[1..] == ["800000040 QB", "40 QB (<0.1%)"]

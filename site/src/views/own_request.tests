@@ -1,11 +1,13 @@
 import test_tabs { BrowserTab, css, open_tab, wait }
-import ../helpers { enter, open_month, open_on_touch_screen, open_still, select }
+import ../helpers {
+  downloaded_section, enter, open_month, open_on_touch_screen, open_still, select,
+}
 
 with test_tabs
 
 fn open_own() -> BrowserTab {
   tab = open_still()
-  tab.click(css(".reader-name", text: "Your own request"))
+  select(tab, "Your own request")
   tab
 }
 
@@ -202,14 +204,6 @@ fn spans(tab: BrowserTab, axes: [Str] = ["Latitude", "Longitude"]) -> Text {
   axes.map(axis => "{tab.value("{axis} start")}+{tab.value("{axis} length")}").join(" ")
 }
 
-// The lines under a heading in layout.txt.
-fn section(tab: BrowserTab, heading: Str) -> Text {
-  tab.click("Download")
-  file = tab.downloads().last() else panic("it was just downloaded")
-  after = file.text().cut_text("\n\n{heading}\n").1 else panic("there's such a heading")
-  after.cut_text("\n\n").0
-}
-
 fn expect_costs(lines: Str, touches: Str, asks_for: Str, fetches: Str) {
   expect lines.contains("Touches           {touches}\n")
   expect lines.contains("Asks for          {asks_for} bytes")
@@ -223,17 +217,17 @@ test "a request keeps its start in an archive that is cut short, and grows back"
   tab.click("Change its dimensions")
   enter(tab, "Time size", "32,000")
   expect tab.has_text(css(".toast"), "“Your own request” now covers days 30,001 to 32,000.")
-  lines = section(tab, "Your own request")
+  lines = downloaded_section(tab, "Your own request")
   expect lines.contains("days 30,001 to 32,000;") and spans(tab, ["Time"]) == "30,001+2,000"
   expect_costs(lines, "4 chunks in 2 files", "15,392,000", "78,840,000")
-  expect section(open_tab(tab.address(), browser: "friend"), "Your own request") == lines
+  expect downloaded_section(open_tab(tab.address(), browser: "friend"), "Your own request") == lines
 
   for (size, days, bytes) in [
     ("20,000", "day 20,000;", "7,696"),
     ("36,525", "days 30,001 to 33,650;", "28,090,400"),
   ] {
     enter(tab, "Time size", size)
-    now = section(tab, "Your own request")
+    now = downloaded_section(tab, "Your own request")
     expect now.contains(days) and now.contains("Asks for          {bytes} bytes")
   }
 }
@@ -243,10 +237,10 @@ test "a length that runs past the pole keeps the north edge, and grows when the 
   enter(tab, region_field, "5, -170, -5, -120")
   enter(tab, "Latitude length", "120")
   expect spans(tab, ["Latitude"]) == "86+95" and tab.texts(css(".place"))[2] == "5°N to 90°S"
-  expect section(tab, "Your own request").contains("Asks for          208,202,000 bytes")
+  expect downloaded_section(tab, "Your own request").contains("Asks for          208,202,000 bytes")
   enter(tab, "Latitude start", "1")
   expect spans(tab, ["Latitude"]) == "1+120" and tab.texts(css(".place"))[2] == "90°N to 30°S"
-  expect section(tab, "Your own request").contains("Asks for          262,992,000 bytes")
+  expect downloaded_section(tab, "Your own request").contains("Asks for          262,992,000 bytes")
 }
 
 test "a start may be any cell, and a length anything up to the axis's size" {
@@ -254,7 +248,7 @@ test "a start may be any cell, and a length anything up to the axis's size" {
   enter(tab, "Time start", "36,519")
   expect spans(tab, ["Time"]) == "36,519+7"
   expect tab.texts(css(".place"))[0] == "days 36,519 to 36,525"
-  expect section(tab, "Your own request").contains("Asks for          53,872 bytes")
+  expect downloaded_section(tab, "Your own request").contains("Asks for          53,872 bytes")
   for (field, kept) in [("Time start", "36,519"), ("Time length", "7")] {
     enter(tab, field, "36,526")
     expect tab.is_visible("{field} takes a whole number from 1 to 36,525, so it's still {kept}.")
@@ -276,7 +270,7 @@ test "a region sets latitude and longitude in one step, and its field empties" {
   expect spans(tab) == "86+10 11+50" and spans(tab, ["Time", "Height"]) == "12,784+10,958 1+1"
   expect tab.value(region_field) == ""
   expect_costs(
-    section(tab, "Your own request"),
+    downloaded_section(tab, "Your own request"),
     "16 chunks in 8 files",
     "21,916,000",
     "315,360,000",
@@ -291,7 +285,7 @@ test "a region may cross the seam, or the prime meridian" {
   tab = open_own()
   enter(tab, region_field, "-15.5, 176.5, -19.5, -178.2")
   expect spans(tab) == "106+5 357+6"
-  lines = section(tab, "Your own request")
+  lines = downloaded_section(tab, "Your own request")
   expect lines.contains("15°S to 20°S; 176°E to 178°W, over the seam\n")
   expect_costs(lines, "8 chunks in 8 files", "1,314,960", "157,680,000")
   enter(tab, region_field, "60, 350, 50, 2")
@@ -303,10 +297,10 @@ test "a region over the seam fetches a short last chunk, which Zarr pads" {
   enter(tab, "Longitude chunk", "100")
   tab.type("Partial chunks", "Stored short")
   enter(tab, region_field, "5, 170, -5, -170")
-  lines = section(tab, "Your own request")
+  lines = downloaded_section(tab, "Your own request")
   expect_costs(lines, "16 chunks in 8 files", "8,766,400", "560,640,000")
   expect lines.contains("Fetches in Zarr   700,800,000 bytes")
-  day = section(tab, "A day's mix")
+  day = downloaded_section(tab, "A day's mix")
   expect day.contains("Requests          5\n")
   expect day.contains("Fetches           3,714,540,000 bytes")
   expect day.contains("Fetches in Zarr   4,073,400,000 bytes")
@@ -361,16 +355,16 @@ test "a region is exact on the finest grid too" {
 test "an added request takes a region by itself, and the link has its box" {
   tab = open_month()
   others = tab.texts(css(".reader-name"))
-  before = others.map(name => section(tab, name))
+  before = others.map(name => downloaded_section(tab, name))
   select(tab, "A Pacific decade")
   expect not tab.is_visible(region_field)
   tab.click("Add a request")
   expect tab.is_visible(region_field) and tab.is_visible("north, west, south, east")
   enter(tab, region_field, "35, 150, -10, -130")
   expect spans(tab) == "3+3 17+5"
-  expect_costs(section(tab, "Request 2"), "20 chunks in 5 files", "1,800", "11,200")
-  expect others.map(name => section(tab, name)) == before
-  day = section(tab, "A day's mix")
+  expect_costs(downloaded_section(tab, "Request 2"), "20 chunks in 5 files", "1,800", "11,200")
+  expect others.map(name => downloaded_section(tab, name)) == before
+  day = downloaded_section(tab, "A day's mix")
   expect day.contains("Requests          6\n")
   expect_costs(day, "82 chunks in 36 files", "6,168", "45,920")
   friend = open_tab(tab.address(), browser: "friend")

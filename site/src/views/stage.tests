@@ -1,6 +1,6 @@
 import json
 import test_tabs { BrowserTab, css }
-import ../helpers { enter, open_still }
+import ../helpers { enter, open_still, select }
 import ../rules/axes { Axis, PerAxis, shape }
 import ../rules/plan { Plan }
 import ../rules/roster { Roster }
@@ -80,7 +80,7 @@ test "the cube and the bars light what a walk meets, for every span of longitude
 
   plan.brief.archive.size = shape(13, 5, 11, 7)
   tab = open_still("/?plan={json.encode(plan)}")
-  tab.click(css(".reader-name", text: "Your own request"))
+  select(tab, "Your own request")
   for start in 0..7 {
     upright = if start % 2 == 0 { Axis.time } else { Axis.height }
     tab.click("{upright.label} up")
@@ -100,6 +100,6 @@ test "the town's cell holds Nairobi, and the balloon's holds Lindenberg" with te
     ("A balloon's year", "53°N to 52°N, 14°E to 15°E"),
   )
   tab = open_still()
-  tab.click(css(".reader-name", text: reader))
+  select(tab, reader)
   expect tab.texts(css(".place"))[2..].join(", ") == cell
 }
