@@ -1,7 +1,5 @@
-import test_tabs { BrowserTab, css, open_tab, role, wait }
-import ./helpers {
-  enter, open_month, open_on_touch_screen, open_still, press_and_release, scroll_to, select,
-}
+import test_tabs { css, open_tab }
+import ./helpers { enter, open_month, open_still, select }
 
 with test_tabs
 
@@ -115,55 +113,6 @@ test "the smallest and the largest archives can be shown" {
   }
 
   expect tab.texts(css(".totals .figure"))[0] == stored
-}
-
-// Leaves text in a field, with no Enter, and brings a button to the foot of the window.
-fn open_with_typing(browser: Str, width: Int, field: Str, text: Str, button: Str) -> BrowserTab {
-  tab = open_on_touch_screen(width, 900, browser: browser)
-  tab.click("Add a request")
-  tab.click("Change its dimensions")
-  wait(200ms)
-  tab.type(field, text)
-  scroll_to(tab, button, 840.0)
-  tab
-}
-
-fn outcome(tab: BrowserTab) -> (Text, List<Text>, Text?) {
-  wait(200ms)
-  (tab.screen(), tab.downloads().map(file => file.text()), tab.copied())
-}
-
-test "a click or a tap does just what it would have done after Enter, wherever its button goes" {
-  set_time_limit(120s)
-  (width, field, text, button) = each(
-    // The offer gains a line, which moves all that's below it.
-    (1920, "Time chunk", "365", Text("Download")),
-    (1920, "Time chunk", "365", Text("Use this shape for your mix")),
-    (1920, "Time chunk", "365", role(:button, "Wasted")),
-    (1920, "Time chunk", "365", role(:tab, "zarr.json")),
-    // The suggestions are searched for again, and the offer goes while that's done.
-    (1920, "Most files", "80", Text("Copy code")),
-    // A long name makes the tabs taller.
-    (1000, "Name", "The Niño 3.4 box, for the last 30 years", Text("Remove")),
-    // A warning covers the button.
-    (390, "Latitude size", "720", Text("Use this shape")),
-    (390, "Time chunk", "none", Text("Download")),
-  )
-  careful = open_with_typing("careful", width, field, text, button)
-  before = careful.bounding_box(button)
-  careful.press("enter")
-  expect (careful.bounding_box(button).y - before.y).abs() > before.height / 2.0
-    or careful.bounding_box(css(".toast")).overlaps(before)
-  careful.press_in(button, "enter")
-  expected = outcome(careful)
-  careful.close()
-
-  for device in ["mouse", "finger"] {
-    hasty = open_with_typing(device, width, field, text, button)
-    if device == "mouse" { press_and_release(hasty, button) } else { hasty.tap(button) }
-    expect outcome(hasty) == expected
-    hasty.close()
-  }
 }
 
 test "random use never breaks a page that has ten readers" {

@@ -1,4 +1,4 @@
-import test_tabs { BrowserTab, css, open_blank_tab, open_tab, wait }
+import test_tabs { BrowserTab, css, open_blank_tab, open_tab }
 import ./rules/axes { per_axis, shape }
 import ./rules/plan { Plan }
 import ./rules/roster { Roster }
@@ -42,14 +42,6 @@ pub fn set_counts(tab: BrowserTab, counts: [Int]) {
 pub fn scroll_to(tab: BrowserTab, target: Str, y: F64) {
   tab.hover(target)
   tab.scroll_by(target, 0.0, tab.bounding_box(target).y - y)
-}
-
-// Presses the mouse on the middle of a button, and lets go at the same place in the window.
-pub fn press_and_release(tab: BrowserTab, button: Str) {
-  tab.hover(button)
-  tab.pointer_down()
-  wait(80ms)
-  tab.pointer_up()
 }
 
 // The largest archive that there can be, with a request of her own for all of it.

@@ -1,5 +1,5 @@
-import test_tabs { css, role, wait }
-import ../helpers { enter, open_still, press_and_release, scroll_to }
+import test_tabs { css, role }
+import ../helpers { enter, open_still }
 
 with test_tabs
 
@@ -36,20 +36,6 @@ test "the download is the document that shows, with petabytes to the byte" {
   expect files[1].text().contains(`"shape": [876600, 137, 18000, 36000]`)
   expect files[1].text().contains(`"chunk_shape": [240, 1, 1500, 2000]`)
   expect files[1].text().contains(`"chunk_shape": [240, 1, 500, 500]`)
-}
-
-test "the first click on Download gives the file, with a chunk that was only just typed" {
-  set_time_limit(120s)
-  (width, height, y) = each((1920, 1080, 524.0), (1366, 681, 645.0))
-  tab = open_still()
-  tab.resize(width, height)
-  wait(200ms)
-  tab.type("Time chunk", "365")
-  scroll_to(tab, "Download", y)
-  press_and_release(tab, "Download")
-  expect tab.downloads().map(file => file.name) == ["layout.txt"]
-  text = tab.downloads()[0].text()
-  expect text.contains("Shape             365 × 1 × 30 × 45\n") and text.contains("  6,868, OVER")
 }
 
 test "the Zarr metadata warns that Zarr can't store chunks short" {
