@@ -81,7 +81,7 @@ test "the page fits a phone, even with petabytes and a request of one's own" {
   expect not tab.overflows_horizontally(css("html"))
 }
 
-test "it fits with ten readers too, whose names are as wide as can be" {
+test "the page fits a narrow window with ten readers, whose names are as wide as can be" {
   set_time_limit(120s)
   tab = open_still()
   tab.resize(each(360, 900), 740)

@@ -194,7 +194,7 @@ test "what's fetched in Zarr is what Padded fetches, and is given just where it 
   expect_zarr_to_fetch_as_padded(plan)
 }
 
-test "so it is for each sample, and beyond what 128 bits hold" {
+test "Zarr fetches what Padded does for each sample, and beyond what 128 bits hold" {
   for sample in Sample.all { expect_zarr_to_fetch_as_padded(Plan.starting_from(sample)) }
   expect_zarr_to_fetch_as_padded(with_counts(vastest_plan(), [0, 0, 0, 0, 1_000_000]))
 }
@@ -207,7 +207,7 @@ test "a day's bytes have every digit, beyond what 128 bits hold" {
   expect rows(day, "Wastes") == ["40{",000".repeat(10)} bytes (40 QB), <0.1%"]
 }
 
-test "so do its chunks and files" {
+test "a day's chunks and files have every digit, beyond what 128 bits hold" {
   var plan = Plan { ..vastest_plan(), chunk: shape(1, 1, 1, 1), per_file: shape(1, 1, 1, 1) }
   for _ in 0..5 { plan.roster.add(plan.request(4)) }
   day = days_section(

@@ -24,7 +24,7 @@ test "where few shapes of file fit, only the choices that make one are kept" {
     == [[3], [1]]
 }
 
-test "with room, so is every even length, and those that pad the least come first" {
+test "with room, every even length is a choice, and those that pad the least come first" {
   expect choices_for(:classroom, 50, 10_000).latitudes.map(side => side.length) == [9, 3, 1, 5, 2]
 }
 

@@ -122,7 +122,7 @@ fn mix_for(first: Wish, others: [Wish], size: Shape) -> List<Demand> {
   ([first].list() + others[..min(others.size, 9)]).map(wish => demand_for(wish, size))
 }
 
-test "the answer is within 15% of every layout of a tiny archive, and there's one if any fits" (
+test "the mix search is within 15% of every layout of a tiny archive, and finds one if any fits" (
   size: PerAxis<Few>,
   first: Wish,
   others: List<Wish>,
@@ -158,7 +158,7 @@ test "the answer is within 15% of every layout of a tiny archive, and there's on
 
 type Pieces = Int where 1 <= it <= 40
 
-test "on a sample, it's within 15% of a layout that just fits the limits" (
+test "on a sample, the mix search is within 15% of a layout that just fits the limits" (
   sample: Sample,
   first: Wish,
   others: List<Wish>,
@@ -187,7 +187,11 @@ test "on a sample, it's within 15% of a layout that just fits the limits" (
 }
 
 // An answer that was over would be dropped, and the better shapes that it had beaten would be lost.
-test "every answer keeps to the limits" (brief: Brief, first: Wish, second: Wish) {
+test "every answer of the mix search keeps to the limits" (
+  brief: Brief,
+  first: Wish,
+  second: Wish,
+) {
   set_time_limit(120s)
   found = mix_search(brief, mix_for(first, [second], brief.archive.size)) else return
   expect brief.limits.allow(layout_of(brief, found.chunk, found.per_file).padded())

@@ -102,7 +102,10 @@ test "there is a suggestion whenever a layout keeps to the limits, with nothing 
   expect_a_suggestion_for(brief, files)
 }
 
-test "the same goes for each sample" (sample: Sample, files: PerAxis<Side>) {
+test "each sample has a suggestion whenever a layout fits with nothing to spare" (
+  sample: Sample,
+  files: PerAxis<Side>,
+) {
   expect_a_suggestion_for(brief_for(sample, 1, 1), files)
 }
 
@@ -133,7 +136,7 @@ test "nearly full limits get a shape within a quarter of one that was typed by h
   expect slower_wait(fair) <= most_seconds and is_about_square(fair.layout)
 }
 
-test "the same goes for the daily century in its fewest files, and in a few more" {
+test "the daily century gets a quick, square shape in its fewest files, and in a few more" {
   fair = fairest_for(brief_for(:century, each(81..=100), 2_000_000_000))
   expect slower_wait(fair) <= 3.68 and is_about_square(fair.layout)
 }
@@ -216,7 +219,7 @@ test "in any files, a sample's fairest shape rivals a curator's best that just f
   expect_to_rival(brief, shaped_by_hand(brief, files))
 }
 
-test "the same goes for any archive, and for any square chunk" (
+test "any archive's fairest shape rivals any square chunk that just fits the limits" (
   size: PerAxis<Side>,
   repeats: Side,
   cadence: Cadence,

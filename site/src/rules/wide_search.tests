@@ -66,7 +66,7 @@ test "half a day is tried as a period, though ten hours would cut a short record
   expect found[fairest(found) else panic("a layout fits")].layout.chunk() == shape(12, 1, 2, 3)
 }
 
-test "so is a day and a half, where the even period would split the map's day" {
+test "a day and a half is tried as a period, where the even one would split the map's day" {
   size: PerAxis<Few> = PerAxis { time: 4, height: 2, latitude: 2, longitude: 2 }
   found = suggest(brief_for(size, :six_hourly, :float64, 6, 33))
   expect found[fairest(found) else panic("a layout fits")].layout.chunk() == shape(6, 1, 1, 1)
@@ -81,12 +81,12 @@ fn expect_answers_to_fit(brief: Brief) {
 }
 
 // An answer that was over would be dropped, and the better shapes that it had beaten would be lost.
-test "every answer keeps to the limits" (brief: Brief) {
+test "every answer of the wide search keeps to the limits" (brief: Brief) {
   set_time_limit(120s)
   expect_answers_to_fit(brief)
 }
 
-test "that holds when the limit is a byte less than an answer's file, of many petabytes" {
+test "the wide search keeps to a limit that is a byte less than a file of many petabytes" {
   set_time_limit(120s)
   var brief = Plan.starting_from(:kilometer).brief
   brief.limits = Limits { files: 1, file_bytes: 400_000_000_000_000_000 }

@@ -101,7 +101,7 @@ test "only a change to the mix or the brief starts another search" {
   expect not tab.is_visible(use) and offer(tab).size == 6
 }
 
-test "changes that come while it searches leave the answer to the last of them" {
+test "changes that come during a search leave the offer for the last of them" {
   tab = open_still()
   set_counts(tab, [1, 0, 0, 0, 0])
 

@@ -77,7 +77,7 @@ test "however a scroll goes, and whichever slider it begins on, all that shows s
   expect tab.value("Time chunk") == "3,650" and tab.is_disabled("Undo")
 }
 
-test "nor does a second finger on a slider, whether or not the first is scrolling yet" {
+test "a second finger on a slider changes nothing, whether or not the first is scrolling yet" {
   set_time_limit(120s)
   (slider, beside) = ("Time chunk slider", css("#data-size"))
   tab = open_on_touch_screen(390, 800)

@@ -81,7 +81,7 @@ test "a millionth of a degree past a boundary takes one more cell" {
   expect spans(tab) == "3,830+44 17,949+86"
 }
 
-test "a region is exact on the finest grid too" {
+test "a region is exact on the finest grid" {
   tab = open_own()
   tab.click("Change its dimensions")
   enter(tab, "Latitude size", "100,000,000")
@@ -143,7 +143,7 @@ test "what isn't a region is refused with the reason, stays to be corrected, and
   expect spans(tab) == "19+37 169+52" and tab.is_disabled("Undo") and tab.address() == "/"
 }
 
-test "Enter gives the reason again, and a field that is cleared does nothing" {
+test "Enter says again why a region was refused, and a field that is cleared does nothing" {
   tab = open_own()
   enter(tab, region_field, "5, -170, -5")
   expect tab.count(css(".toast")) == 1
@@ -167,7 +167,7 @@ test "text that is left for another tab belongs to the request where it was type
   expect spans(tab) == "86+10 11+50" and tab.value(region_field) == ""
 }
 
-test "on a phone the field fits, and a tap on another tab enters its region first" {
+test "on a phone the region's field fits, and a tap on another tab enters the region first" {
   set_time_limit(120s)
   tab = open_on_touch_screen(320, 640)
   tab.click("Add a request")

@@ -74,7 +74,7 @@ test "a name that breaks a rule is refused with the reason, and isn't a step" {
   expect own_names(tab) == ["Your own request"] and tab.is_disabled("Undo")
 }
 
-test "there can be six, and one that is removed comes back in its place with Undo" {
+test "there can be six requests, and one that is removed comes back in its place with Undo" {
   tab = open_with_a_copy()
   enter(tab, "Name", odd_name)
   for _ in 0..4 { tab.click("Add a request") }
