@@ -1,4 +1,4 @@
-import test_tabs { css, open_tab }
+import test_tabs { css, open_tab, role, wait }
 import ./helpers { enter, open_month, open_still, select }
 
 with test_tabs
@@ -19,6 +19,30 @@ test "the first screen's totals match a count by hand" {
     "30° · 6 chunks",
     "45° · 8 chunks",
   ]
+}
+
+test "README.md's example goes from an archive to zarr.json, with the figures that it gives" {
+  tab = open_still()
+  expect tab.texts(css(".totals .figure")) == ["177 GB", "8,976", "748", "237 MB"]
+  select(tab, "Your own request")
+  enter(tab, "Region in degrees", "5, -170, -5, -120")
+  expect tab.texts(css(".breakdown dd"))[..2] == ["21.9 MB", "315 MB"]
+  enter(tab, "Most files", "500")
+  expect tab.texts(css(".totals .danger")) == ["Over the limit of 500"]
+
+  enter(tab, "Your own request times a day", "100")
+  wait(200ms)
+  offer = tab.texts(css("#best dd"))
+  expect tab.texts(css("#day dd"))[0] == "≈ 6.45 min"
+  expect offer[0] == "1,583 × 1 × 12 × 60" and offer[4] == "≈ 59.8 s"
+  tab.click("Use this shape for your mix")
+  expect tab.texts(css(".totals .figure")) == ["167 GB", "36,720", "108", "1.82 GB"]
+  expect tab.texts(css(".breakdown dd"))[1] == "31.9 MB"
+
+  tab.click(role(:tab, "zarr.json"))
+  tab.click("Download")
+  metadata = tab.downloads()[0].text()
+  expect metadata.contains("[1583, 1, 12, 60]") and metadata.contains("[12664, 5, 60, 120]")
 }
 
 test "precision and edges change what is stored" {
