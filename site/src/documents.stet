@@ -19,8 +19,8 @@ pub fn specification(plan: Plan) -> Text {
     file_section(plan),
   ].list() + plan.roster.seats().map(seat => reader_section(plan, seat))
 
-  mix = who_come(plan.mix())
-  if not mix.is_empty() { sections.push(mix_section(plan.layout(), mix)) }
+  mix = plan.mix()
+  if not who_come(mix).is_empty() { sections.push(mix_section(plan.layout(), mix)) }
   "{sections.join("\n\n")}\n"
 }
 
